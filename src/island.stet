@@ -46,7 +46,7 @@ pub table Plant | title: Str     | site: Site    | capacity: Kilowatts | inertia
 // A flow is positive from `from` to `to`. Of two paths, the one with more `admittance` takes more
 // of the power. A line is overloaded above its `rating`.
 pub table Line | from: Site    | to: Site      | admittance: Int | rating: Kilowatts {
-  a            | :wind         | :northwick    | 3               | 16_000
+  a            | :wind         | :northwick    | 3               | 18_000
   b            | :northwick    | :north_diesel | 2               | 8000
   c            | :northwick    | :old_town     | 3               | 9000
   d            | :north_diesel | :highfield    | 3               | 11_000
