@@ -1,0 +1,66 @@
+// The relay that watches one line, warns of an overload, and trips the line if that goes on.
+import ./units { SignedKilowatts }
+
+// Twelve seconds of play. No overload, however bad, trips a line sooner.
+pub const warning_ticks = 48
+
+// In each tick an overload adds `base_heat`, and one more for each percent over the rating. So a
+// line lasts about 30 seconds at 105%, and only the shortest warning at 145%.
+const base_heat = 20
+const trip_heat = 3000
+const cooling = 25
+
+pub type Rating = Int where 1 <= it <= 1_000_000
+
+pub type Relay {
+  pub readonly rating: Rating,
+  // How long the warning has been on, without a break.
+  pub readonly overloaded_ticks: Size = 0,
+  heat: Size = 0,
+  // Every flow that it has been shown.
+  seen: ProofOnly<List<SignedKilowatts>> = proof_only([]),
+}
+  claim ends_overloaded(@seen, @rating, @overloaded_ticks)
+
+// Whether the last `count` flows were all above the rating, in either direction.
+spec fn ends_overloaded(flows: [SignedKilowatts], rating: Int, count: Int) -> Bool {
+  0 <= count <= flows.size
+    and every at in flows.size - count..flows.size { flows[at] > rating or flows[at] < -rating }
+}
+
+pub fn Relay.new(rating: Rating) -> Relay { Relay { rating } }
+
+// Takes the flow that the line carried in this tick, and returns whether it trips.
+pub fn Relay.observe(edit self, flow: SignedKilowatts) -> Bool {
+  claim @seen == old @seen + [flow] and @rating == old @rating
+
+  // A trip comes only from an overload in this tick, and in each of the 12 seconds before it.
+  claim if result { ends_overloaded(@seen, @rating, 12 * 4 + 1) }
+
+  // The warning is on exactly while the line is overloaded.
+  claim @is_warning() == (flow > @rating or flow < -@rating)
+
+  @seen = proof_only(@seen + [flow])
+  if flow.abs() <= @rating {
+    @heat = max(@heat - cooling, 0)
+    @overloaded_ticks = 0
+    return false
+  }
+
+  @heat += heating(flow, @rating)
+  @overloaded_ticks += 1
+  @overloaded_ticks > warning_ticks and @heat >= trip_heat
+}
+
+pub fn Relay.is_warning(self) -> Bool { @overloaded_ticks > 0 }
+
+// How many more ticks the line lasts at that flow, or none if it can carry it for good.
+pub fn Relay.ticks_left(self, flow: SignedKilowatts) -> Int? {
+  if flow.abs() <= @rating { return none }
+  until_hot = (trip_heat - @heat).ceil_div(heating(flow, @rating))
+  max(until_hot, warning_ticks + 1 - @overloaded_ticks)
+}
+
+fn heating(flow: SignedKilowatts, rating: Rating) -> Int {
+  base_heat + (flow.abs() - rating) * 100 / rating
+}
