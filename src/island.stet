@@ -5,7 +5,7 @@
 //     steam ──E── Old Town ──F── Highfield ──G── Hospital
 //       │            I                J              K
 //       ╰────H──── Harbor ────L─── Sandend ──M── south diesel
-import ./units { Kilowatts }
+import ./units { Kilowatts, minutes }
 
 pub const site_count = 10
 pub const town_count = 6
@@ -34,6 +34,16 @@ pub table Town | title: Str  | key: Char | site: Site | demand: Kilowatts | peop
   sandend      | "Sandend"   | '5'       | :sandend   | 5000              | 2600
   hospital     | "Hospital"  | '6'       | :hospital  | 2000              | 300
 }
+
+// Demand rises in steps through the night, as a percentage of what it was at midnight.
+pub table Demand | starts_at: Int | percent: Int | reason: Str {
+  midnight       | 0              | 100          | "The island sleeps"
+  cold           | minutes(105)   | 110          | "Heaters came on"
+  early          | minutes(250)   | 118          | "The early shift began"
+  morning        | minutes(320)   | 130          | "The island woke up"
+}
+
+pub fn Town.draw(self, level: Demand) -> Kilowatts { @demand * level.percent / 100 }
 
 // `inertia` is the gap between supply and demand that moves its frequency a millihertz in a tick.
 pub table Plant | title: Str     | site: Site    | capacity: Kilowatts | inertia: Int {
