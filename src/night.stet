@@ -1,0 +1,205 @@
+// One night on the island, a tick at a time. Nothing here knows about the screen.
+import ./frequency
+import ./generators { Diesel, Steam, WindFarm }
+import ./grid { Grid, towns_in }
+import ./island { Demand, Line, Plant, Town, town_count }
+import ./journal { DarkReason, Entry, EntryId, Event, Journal, StopReason }
+import ./network { Piece }
+import ./relay { Relay }
+import ./storm { Storm, cut_out_speed }
+import ./units { Kilowatts, dawn, minutes }
+
+const steam_at_midnight = 20_000
+const cooling_ticks = minutes(8)
+
+// Only a line that's `open` can be reclosed.
+pub type LineState = closed | open | cooling(until: Int) | under_tree(until: Int)
+
+pub data Circuit { state: LineState, relay: Relay }
+
+pub type Night {
+  pub readonly storm: Storm,
+  pub readonly tick: Int = 0,
+  pub readonly circuits: List<Circuit>,
+  pub readonly steam: Steam,
+  pub readonly wind: WindFarm,
+  pub readonly diesels: Map<Plant, Diesel>,
+  pub readonly demand: Demand = :midnight,
+  lit: [Bool; town_count] = [true; town_count],
+  // `settle` keeps this in step with the equipment above.
+  pub readonly grid: Grid = Grid {},
+  pub readonly journal: Journal,
+}
+
+pub fn Night.new(take weather: Storm) -> Night {
+  diesel_plants: List<Plant> = [:north_diesel, :south_diesel]
+  var night = Night {
+    circuits: Line.all.map(line => Circuit { state: :closed, relay: Relay(line.rating) }),
+    steam: Steam(steam_at_midnight),
+    wind: WindFarm(weather.speed_at(0)),
+    diesels: Map.of(diesel_plants, plant => (plant, Diesel(plant.capacity))),
+    journal: Journal(),
+    storm: weather,
+  }
+
+  night.settle()
+  night
+}
+
+pub fn Night.is_over(self) -> Bool { @tick >= dawn }
+pub fn Night.is_lit(self, town: Town) -> Bool { @lit[Int(town)] }
+pub fn Night.line_state(self, line: Line) -> LineState { @circuits[Int(line)].state }
+
+// The ticks until that line trips, or none if it isn't overloaded.
+pub fn Night.warning(self, line: Line) -> Int? {
+  @circuits[Int(line)].relay.ticks_left(@grid.flow(line))
+}
+
+pub fn Night.advance(edit self) {
+  require not @is_over()
+
+  @tick += 1
+
+  // The relays go first, so that they act on just the flows that the player was shown.
+  @protect_lines()
+  @grid.swing()
+  @protect_generators()
+  @run_weather()
+  @run_demand()
+  @run_generators()
+}
+
+// Only the worst line trips in a tick, since losing it changes what the others carry.
+fn Night.protect_lines(edit self) {
+  flows = @grid.flows()
+  var due = List<Line>()
+  for line in Line.all {
+    if @circuits[Int(line)].relay.observe(flows[Int(line)]) { due.push(line) }
+  }
+
+  worst = due.max_by(line => flows[Int(line)].abs() * 1000 / line.rating) else return
+  warned_ticks = @circuits[Int(worst)].relay.overloaded_ticks
+  _ = @record(:line_tripped(worst, flows[Int(worst)].abs(), warned_ticks))
+  @set_line(worst, :cooling(@tick + cooling_ticks))
+}
+
+fn Night.protect_generators(edit self) {
+  for piece in @grid.pieces() {
+    now = @grid.frequency(piece) else continue
+    if now <= frequency.too_low {
+      @collapse(piece)
+    } else if now >= frequency.too_high and @grid.running_in(piece).has(:steam) {
+      @stop(:steam, :overspeed)
+    }
+  }
+}
+
+fn Night.collapse(edit self, piece: Piece) {
+  collapse = @record(:collapsed(piece, @grid.balance(piece)))
+  for town in towns_in(piece) {
+    if @is_lit(town) { @darken(town, :collapse, [collapse]) }
+  }
+
+  for plant in @grid.running_in(piece) { @stop(plant, :collapse, [collapse]) }
+}
+
+fn Night.run_weather(edit self) {
+  for line in Line.all {
+    if @line_state(line) == :under_tree(@tick) { _ = @record(:tree_cleared(line)) }
+    if @line_state(line) is :cooling(until) | :under_tree(until) and until == @tick {
+      @set_line(line, :open)
+    }
+  }
+
+  for strike in @storm.strikes.filter(planned => planned.tick == @tick) {
+    match strike.debris {
+      :tree(cleared_at) => {
+        _ = @record(:tree_fell(strike.line))
+        @set_line(strike.line, :under_tree(cleared_at))
+      }
+      :branch => if @line_state(strike.line) is :closed {
+        _ = @record(:branch_hit(strike.line))
+        @set_line(strike.line, :open)
+      }
+    }
+  }
+}
+
+fn Night.run_demand(edit self) {
+  next = Demand.all.first_where(level => level.starts_at == @tick) else return
+  _ = @record(:demand_rose(@demand, next))
+  @demand = next
+  @settle()
+}
+
+fn Night.run_generators(edit self) {
+  speed = @storm.speed_at(@tick)
+  if @wind.offer is not none and speed >= cut_out_speed { @stop(:wind, :gusts) }
+
+  idle = Plant.all.filter(plant => @offer(plant) is none)
+  @steam.advance()
+  @wind.advance(speed)
+  for plant, edit diesel in @diesels { diesel.advance(@grid.output(plant)) }
+  for plant in idle {
+    if @offer(plant) is not none { _ = @record(:plant_started(plant)) }
+  }
+
+  @settle()
+  for plant in @diesels.keys() {
+    if @offer(plant) is not none and not @diesel(plant).has_fuel() { @stop(plant, :no_fuel) }
+  }
+}
+
+fn Night.diesel(self, plant: Plant) -> edit Diesel {
+  @diesels.get(plant) else panic("that plant isn't a diesel")
+}
+
+fn Night.offer(self, plant: Plant) -> Kilowatts? {
+  match plant {
+    :steam => @steam.offer()
+    :wind => @wind.offer
+    :north_diesel | :south_diesel => @diesel(plant).offer()
+  }
+}
+
+fn Night.stop(edit self, plant: Plant, reason: StopReason, take causes: List<EntryId> = []) {
+  offer = @offer(plant) else panic("only a running generator can stop")
+  _ = @record(:plant_stopped(plant, reason, offer), causes)
+  match plant {
+    :steam => @steam.trip()
+    :wind => @wind.stop()
+    :north_diesel | :south_diesel => @diesel(plant).stop()
+  }
+
+  @settle()
+}
+
+fn Night.set_line(edit self, line: Line, state: LineState) {
+  @circuits[Int(line)].state = state
+  @settle()
+}
+
+fn Night.darken(edit self, town: Town, reason: DarkReason, take causes: List<EntryId> = []) {
+  _ = @record(:went_dark(town, reason), causes)
+  @lit[Int(town)] = false
+  @grid.demands[Int(town)] = 0
+}
+
+// Brings the grid up to date after any change, and darkens the towns that are left with no
+// generator.
+fn Night.settle(edit self) {
+  for line in Line.all { @grid.closed[Int(line)] = @line_state(line) is :closed }
+  for plant in Plant.all { @grid.offers[Int(plant)] = @offer(plant) }
+  for town in Town.all {
+    @grid.demands[Int(town)] = if @is_lit(town) { town.draw(@demand) } else { 0 }
+  }
+
+  @grid.synchronize()
+  for town in Town.all {
+    if @is_lit(town) and @grid.frequencies[Int(town.site)] is none { @darken(town, :stranded) }
+  }
+}
+
+fn Night.record(edit self, take event: Event, take causes: List<EntryId> = []) -> EntryId {
+  @journal.record(Entry { tick: @tick, event, causes })
+}
