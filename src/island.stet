@@ -53,6 +53,8 @@ pub table Plant | title: Str     | site: Site    | capacity: Kilowatts | inertia
   south_diesel  | "South diesel" | :south_diesel | 5000                | 20
 }
 
+pub type DieselPlant = Plant where it is :north_diesel | :south_diesel
+
 // A flow is positive from `from` to `to`. Of two paths, the one with more `admittance` takes more
 // of the power. A line is overloaded above its `rating`.
 pub table Line | from: Site    | to: Site      | admittance: Int | rating: Kilowatts {

@@ -1,8 +1,10 @@
 // One night on the island, a tick at a time. Nothing here knows about the screen.
+part orders
+
 import ./frequency
-import ./generators { Diesel, Steam, WindFarm }
+import ./generators { Diesel, Steam, WindFarm, steam_step }
 import ./grid { Grid, towns_in }
-import ./island { Demand, Line, Plant, Town, town_count }
+import ./island { Demand, DieselPlant, Line, Plant, Town, town_count }
 import ./journal { DarkReason, Entry, EntryId, Event, Journal, StopReason }
 import ./network { Piece }
 import ./relay { Relay }
@@ -23,7 +25,7 @@ pub type Night {
   pub readonly circuits: List<Circuit>,
   pub readonly steam: Steam,
   pub readonly wind: WindFarm,
-  pub readonly diesels: Map<Plant, Diesel>,
+  pub readonly diesels: Map<DieselPlant, Diesel>,
   pub readonly demand: Demand = :midnight,
   lit: [Bool; town_count] = [true; town_count],
   // `settle` keeps this in step with the equipment above.
@@ -32,7 +34,7 @@ pub type Night {
 }
 
 pub fn Night.new(take weather: Storm) -> Night {
-  diesel_plants: List<Plant> = [:north_diesel, :south_diesel]
+  diesel_plants: List<DieselPlant> = [:north_diesel, :south_diesel]
   var night = Night {
     circuits: Line.all.map(line => Circuit { state: :closed, relay: Relay(line.rating) }),
     steam: Steam(steam_at_midnight),
@@ -150,7 +152,7 @@ fn Night.run_generators(edit self) {
   }
 }
 
-fn Night.diesel(self, plant: Plant) -> edit Diesel {
+pub fn Night.diesel(self, plant: DieselPlant) -> edit Diesel {
   @diesels.get(plant) else panic("that plant isn't a diesel")
 }
 

@@ -1,4 +1,6 @@
 import ./scenes { events, night_with, run_until, tree }
+import ./storm { StormNumber }
+import ./units { tick_period }
 
 test "nothing happens in quiet weather" {
   var night = night_with([])
@@ -44,4 +46,100 @@ test "demand rises when the heaters come on" {
   var night = night_with([])
   run_until(edit night, 105)
   expect night.grid.demands.sum() == 35_200
+}
+
+test "cutting off a neighborhood during the warning saves the line" {
+  var night = night_with([tree(1, :e)])
+  run_until(edit night, 8)
+  night.obey(:switch_town(:harbor))
+  night.obey(:less_steam)
+  run_until(edit night, 55)
+  expect night.line_state(:h) is :closed and night.warning(:h) is none
+}
+
+test "both diesels, started soon after the gusts, keep everyone lit until the fuel runs out" {
+  var night = night_with([], gusts_from: 1)
+  run_until(edit night, 5)
+  night.obey(:switch_diesel(:north_diesel))
+  night.obey(:switch_diesel(:south_diesel))
+  night.obey(:more_steam)
+  night.obey(:more_steam)
+  run_until(edit night, 130)
+  expect Town.all.all(town => night.is_lit(town))
+  run_until(edit night, 160)
+  expect events(night).has(:plant_stopped(:north_diesel, :no_fuel, 6000))
+  expect night.obey(:switch_diesel(:north_diesel)) fails :no_fuel(:north_diesel)
+}
+
+test "a line can't be reclosed under a tree or while it's hot" {
+  var night = night_with([tree(1, :e)])
+  run_until(edit night, 26)
+  expect night.obey(:switch_line(:e)) fails :under_tree(:e, 140)
+  expect night.obey(:switch_line(:h)) fails :still_hot(:h, 29)
+  run_until(edit night, 61)
+  night.obey(:switch_line(:e))
+  night.obey(:switch_line(:h))
+  expect night.grid.closed.all(is_closed => is_closed)
+}
+
+test "after a collapse, a diesel can bring the hospital back" {
+  var night = night_with([], gusts_from: 1)
+  run_until(edit night, 20)
+  expect night.obey(:switch_town(:hospital)) fails :no_supply(:hospital)
+  expect night.obey(:less_steam) fails :steam_is_down
+  night.obey(:switch_diesel(:south_diesel))
+  night.obey(:more_steam)
+  run_until(edit night, 26)
+  night.obey(:switch_town(:hospital))
+  run_until(edit night, 100)
+  expect night.is_lit(:hospital) and night.steam.offer() == 4000
+  expect night.obey(:less_steam) fails :steam_at_limit
+}
+
+// Watches a night from outside, as the player does, and checks each tick against the rules.
+fn watch_tick(edit night: Night, edit warned: List<Int>) {
+  (shown, known) = (night.grid.flows(), night.journal.entries.size)
+  for at, line in Line.all {
+    warned[at] = if shown[at].abs() > line.rating { warned[at] + 1 } else { 0 }
+    if warned[at] > 0 { expect night.warning(line) is not none }
+    expect night.line_state(line) is :closed or shown[at] == 0
+    expect warned[at] <= 150 + Line.all.size
+  }
+
+  night.advance()
+  for entry in night.journal.entries[known..] {
+    :line_tripped(line, flow, warned_ticks) = entry.event else continue
+    expect flow == shown[Int(line)].abs()
+    expect warned_ticks == warned[Int(line)] and tick_period * warned_ticks >= 12s
+  }
+
+  for town in Town.all {
+    expect not night.is_lit(town) or night.grid.is_live(town.site)
+  }
+}
+
+test "the rules hold all night, whatever the dispatcher does" (
+  number: StormNumber,
+  moves: List<(u8, Order)>,
+) {
+  var night = Night(Storm(number)), warned = List.filled(Line.all.size, 0)
+  for (wait, order) in moves {
+    for _ in 0..min(Int(wait), dawn - 1 - night.tick) { watch_tick(edit night, edit warned) }
+    (grid_before, entries_before) = (night.grid, night.journal.entries.size)
+    night.obey(order) catch _ {
+      expect night.grid == grid_before and night.journal.entries.size == entries_before
+    }
+  }
+
+  while not night.is_over() { watch_tick(edit night, edit warned) }
+
+  // The trees fall just as they do for any other dispatcher.
+  fallen = night.journal.entries.filter_map(entry => if entry.event is :tree_fell(line) {
+    (entry.tick, line)
+  } else {
+    none
+  })
+
+  planned = Storm(number).strikes.filter(strike => strike.debris is :tree(_))
+  expect fallen == planned.map(strike => (strike.tick, strike.line))
 }
