@@ -17,6 +17,16 @@ pub data Grid {
 
 pub data Balance { supply: Int, demand: Int }
 
+pub type Trend = sinking | steady | rising
+
+// A generator's governor hunts by a few kilowatts, which isn't a trend.
+const steady_gap = 50
+
+pub fn Balance.trend(self) -> Trend {
+  gap = @supply - @demand
+  if gap < -steady_gap { :sinking } else if gap > steady_gap { :rising } else { :steady }
+}
+
 // The towns' motors add one unit of inertia for this many kilowatts of demand.
 const demand_per_inertia = 200
 

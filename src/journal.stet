@@ -10,7 +10,7 @@ pub type StopReason = ordered | gusts | no_fuel | overspeed | collapse
 pub type DarkReason = cut_off | stranded | collapse
 
 pub type Event =
-  | tree_fell(Line)
+  | tree_fell(Line, was_closed: Bool)
   | branch_hit(Line)
   | tree_cleared(Line)
   | line_opened(Line)
@@ -21,8 +21,17 @@ pub type Event =
   | steam_ordered(from: Kilowatts, to: Kilowatts)
   | demand_rose(from: Demand, to: Demand)
   | collapsed(Piece, Balance)
-  | went_dark(Town, DarkReason)
+  | went_dark(Town, DarkReason, lost_demand: Kilowatts)
   | reconnected(Town)
+
+// The line that this took out of service.
+pub fn Event.lost_line(self) -> Line? {
+  match self {
+    :tree_fell(line, true) | :branch_hit(line) | :line_opened(line) | :line_tripped(line, _, _) =>
+      line
+    else => none
+  }
+}
 
 // An entry's position in the journal.
 pub type EntryId = Size
@@ -78,9 +87,10 @@ pub fn Journal.chain(self, last: EntryId) -> List<EntryId> {
 
 test "a chain follows causes of causes, and skips what's unrelated" {
   var journal = Journal()
-  tree = journal.record(Entry { tick: 1, event: :tree_fell(:e) })
+  tree = journal.record(Entry { tick: 1, event: :tree_fell(:e, true) })
   _ = journal.record(Entry { tick: 2, event: :branch_hit(:m) })
   trip = journal.record(Entry { tick: 60, event: :line_tripped(:h, 20_000, 59), causes: [tree] })
-  dark = journal.record(Entry { tick: 60, event: :went_dark(:harbor, :stranded), causes: [trip] })
+  dark =
+    journal.record(Entry { tick: 60, event: :went_dark(:harbor, :stranded, 6000), causes: [trip] })
   expect journal.chain(dark) == [tree, trip, dark]
 }

@@ -1,10 +1,11 @@
 // One night on the island, a tick at a time. Nothing here knows about the screen.
 part orders
 
+import ./causes { Trouble }
 import ./frequency
 import ./generators { Diesel, Steam, WindFarm, steam_step }
-import ./grid { Grid, towns_in }
-import ./island { Demand, DieselPlant, Line, Plant, Town, town_count }
+import ./grid { Grid, Trend, towns_in }
+import ./island { Demand, DieselPlant, Line, Plant, Site, Town, site_count, town_count }
 import ./journal { DarkReason, Entry, EntryId, Event, Journal, StopReason }
 import ./network { Piece }
 import ./relay { Relay }
@@ -19,6 +20,9 @@ pub type LineState = closed | open | cooling(until: Int) | under_tree(until: Int
 
 pub data Circuit { state: LineState, relay: Relay }
 
+// Which way a site's frequency is going, and the tick in which it turned that way.
+data Drift { trend: Trend = :steady, since: Int = 0 }
+
 pub type Night {
   pub readonly storm: Storm,
   pub readonly tick: Int = 0,
@@ -28,6 +32,7 @@ pub type Night {
   pub readonly diesels: Map<DieselPlant, Diesel>,
   pub readonly demand: Demand = :midnight,
   lit: [Bool; town_count] = [true; town_count],
+  drifts: [Drift; site_count] = [Drift {}; site_count],
   // `settle` keeps this in step with the equipment above.
   pub readonly grid: Grid = Grid {},
   pub readonly journal: Journal,
@@ -64,6 +69,7 @@ pub fn Night.advance(edit self) {
 
   // The relays go first, so that they act on just the flows that the player was shown.
   @protect_lines()
+  @track_drifts()
   @grid.swing()
   @protect_generators()
   @run_weather()
@@ -81,9 +87,23 @@ fn Night.protect_lines(edit self) {
 
   worst = due.max_by(line => flows[Int(line)].abs() * 1000 / line.rating) else return
   warned_ticks = @circuits[Int(worst)].relay.overloaded_ticks
-  _ = @record(:line_tripped(worst, flows[Int(worst)].abs(), warned_ticks))
+  why = @explain(:overload(worst), @tick - warned_ticks)
+  _ = @record(:line_tripped(worst, flows[Int(worst)].abs(), warned_ticks), why)
   @set_line(worst, :cooling(@tick + cooling_ticks))
 }
+
+fn Night.track_drifts(edit self) {
+  for piece in @grid.pieces() {
+    trend = @grid.balance(piece).trend()
+    for site in piece.sites {
+      if @drifts[Int(site)].trend != trend {
+        @drifts[Int(site)] = Drift { trend, since: @tick - 1 }
+      }
+    }
+  }
+}
+
+fn Night.drifting_since(self, site: Site) -> Int { @drifts[Int(site)].since }
 
 fn Night.protect_generators(edit self) {
   for piece in @grid.pieces() {
@@ -91,13 +111,15 @@ fn Night.protect_generators(edit self) {
     if now <= frequency.too_low {
       @collapse(piece)
     } else if now >= frequency.too_high and @grid.running_in(piece).has(:steam) {
-      @stop(:steam, :overspeed)
+      @stop(:steam, :overspeed, @explain(:surplus(:steam), @drifting_since(:steam)))
     }
   }
 }
 
 fn Night.collapse(edit self, piece: Piece) {
-  collapse = @record(:collapsed(piece, @grid.balance(piece)))
+  site = piece.sites[0]
+  why = @explain(:shortage(site), @drifting_since(site))
+  collapse = @record(:collapsed(piece, @grid.balance(piece)), why)
   for town in towns_in(piece) {
     if @is_lit(town) { @darken(town, :collapse, [collapse]) }
   }
@@ -116,7 +138,7 @@ fn Night.run_weather(edit self) {
   for strike in @storm.strikes.filter(planned => planned.tick == @tick) {
     match strike.debris {
       :tree(cleared_at) => {
-        _ = @record(:tree_fell(strike.line))
+        _ = @record(:tree_fell(strike.line, @line_state(strike.line) is :closed))
         @set_line(strike.line, :under_tree(cleared_at))
       }
       :branch => if @line_state(strike.line) is :closed {
@@ -164,9 +186,9 @@ fn Night.offer(self, plant: Plant) -> Kilowatts? {
   }
 }
 
-fn Night.stop(edit self, plant: Plant, reason: StopReason, take causes: List<EntryId> = []) {
+fn Night.stop(edit self, plant: Plant, reason: StopReason, take why: List<EntryId> = []) {
   offer = @offer(plant) else panic("only a running generator can stop")
-  _ = @record(:plant_stopped(plant, reason, offer), causes)
+  _ = @record(:plant_stopped(plant, reason, offer), why)
   match plant {
     :steam => @steam.trip()
     :wind => @wind.stop()
@@ -181,8 +203,8 @@ fn Night.set_line(edit self, line: Line, state: LineState) {
   @settle()
 }
 
-fn Night.darken(edit self, town: Town, reason: DarkReason, take causes: List<EntryId> = []) {
-  _ = @record(:went_dark(town, reason), causes)
+fn Night.darken(edit self, town: Town, reason: DarkReason, take why: List<EntryId> = []) {
+  _ = @record(:went_dark(town, reason, town.draw(@demand)), why)
   @lit[Int(town)] = false
   @grid.demands[Int(town)] = 0
 }
@@ -198,10 +220,16 @@ fn Night.settle(edit self) {
 
   @grid.synchronize()
   for town in Town.all {
-    if @is_lit(town) and @grid.frequencies[Int(town.site)] is none { @darken(town, :stranded) }
+    if @is_lit(town) and @grid.frequencies[Int(town.site)] is none {
+      @darken(town, :stranded, @explain(:shortage(town.site), @tick))
+    }
   }
 }
 
-fn Night.record(edit self, take event: Event, take causes: List<EntryId> = []) -> EntryId {
-  @journal.record(Entry { tick: @tick, event, causes })
+fn Night.explain(self, trouble: Trouble, since: Int) -> List<EntryId> {
+  causes.find(@journal.entries, @grid, trouble, since)
+}
+
+fn Night.record(edit self, take event: Event, take why: List<EntryId> = []) -> EntryId {
+  @journal.record(Entry { tick: @tick, event, causes: why })
 }

@@ -16,14 +16,14 @@ test "a fallen tree overloads the line beside it, which warns and then trips" {
   for _ in 0..96 { night.advance() }
   expect night.line_state(:h) is :closed
   night.advance()
-  expect events(night) == [:tree_fell(:e), :line_tripped(:h, 20_000, 97)]
+  expect events(night) == [:tree_fell(:e, true), :line_tripped(:h, 20_000, 97)]
 }
 
 test "the steam plant races when it loses its load, and the rest of the island sinks" {
   var night = night_with([tree(1, :e)])
   run_until(edit night, 45)
   expect events(night).has(:plant_stopped(:steam, :overspeed, 20_000))
-  expect Town.all.all(town => events(night).has(:went_dark(town, :collapse)))
+  expect Town.all.all(town => events(night).has(:went_dark(town, :collapse, town.demand)))
   expect night.line_state(:h) is :open
 }
 
@@ -38,8 +38,12 @@ test "gusts stop the wind farm, and the frequency takes a while to collapse" {
 test "a town that loses its last line goes dark alone" {
   var night = night_with([tree(1, :g), tree(2, :m)])
   run_until(edit night, 61)
-  expect events(night)
-    == [:tree_fell(:g), :tree_fell(:m), :went_dark(:hospital, :stranded), :tree_cleared(:g)]
+  expect events(night) == [
+    :tree_fell(:g, true),
+    :tree_fell(:m, true),
+    :went_dark(:hospital, :stranded, 2000),
+    :tree_cleared(:g),
+  ]
 }
 
 test "demand rises when the heaters come on" {
@@ -134,7 +138,7 @@ test "the rules hold all night, whatever the dispatcher does" (
   while not night.is_over() { watch_tick(edit night, edit warned) }
 
   // The trees fall just as they do for any other dispatcher.
-  fallen = night.journal.entries.filter_map(entry => if entry.event is :tree_fell(line) {
+  fallen = night.journal.entries.filter_map(entry => if entry.event is :tree_fell(line, _) {
     (entry.tick, line)
   } else {
     none

@@ -1,0 +1,128 @@
+import ./island { Town }
+import ./night { Night, Order }
+import ./scenes { night_with, run_until, tree }
+import ./storm { Storm, StormNumber }
+
+// The chain behind that town's last blackout, in a few words for each event.
+fn story(night: Night, town: Town) -> Text {
+  entries = night.journal.entries
+  last = entries.find_last_where(entry => entry.event is :went_dark(dark, _, _) and dark == town)
+    else return "lit"
+  night.journal.chain(last).map(id => brief(entries[id].event)).join(", ")
+}
+
+fn brief(event: Event) -> Text {
+  match event {
+    :tree_fell(line, _) => "tree {line.name}"
+    :line_opened(line) => "open {line.name}"
+    :line_closed(line) => "close {line.name}"
+    :line_tripped(line, _, _) => "trip {line.name}"
+    :plant_stopped(plant, reason, _) => "{plant.name} {reason.name}"
+    :steam_ordered(_, to) => "steam {to / 1000}"
+    :demand_rose(_, to) => "{to.name}"
+    :collapsed(_, _) => "collapse"
+    :went_dark(town, _, _) => "dark {town.name}"
+    :reconnected(town) => "light {town.name}"
+    else => "{event}"
+  }
+}
+
+fn obey_at(edit night: Night, minute: Int, orders: [Order]) {
+  run_until(edit night, minute)
+  for order in orders { night.obey(order) }
+}
+
+test "a cascade is traced back to its tree, past one that did no harm" {
+  var night = night_with([tree(1, :e), tree(10, :m)])
+  run_until(edit night, 50)
+  expect story(night, :old_town) == "tree e, trip h, collapse, dark old_town"
+}
+
+test "a tree that fell just before a collapse isn't blamed for the gusts" {
+  var night = night_with([tree(12, :j)], gusts_from: 1)
+  run_until(edit night, 30)
+  expect story(night, :harbor) == "wind gusts, collapse, dark harbor"
+}
+
+test "both trees that cut off a town are blamed, however far apart" {
+  var night = night_with([tree(1, :g), tree(20, :i), tree(100, :m)])
+  run_until(edit night, 100)
+  expect story(night, :hospital) == "tree g, tree m, dark hospital"
+}
+
+test "an outage that was mended isn't blamed for the next one" {
+  var night = night_with([tree(1, :g), tree(80, :m)])
+  obey_at(edit night, 61, [:switch_line(:g)])
+  obey_at(edit night, 70, [:switch_line(:g)])
+  run_until(edit night, 80)
+  expect story(night, :hospital) == "open g, tree m, dark hospital"
+}
+
+test "a tree on a line that was already open isn't blamed" {
+  var night = night_with([tree(5, :g), tree(10, :m)])
+  obey_at(edit night, 1, [:switch_line(:g)])
+  run_until(edit night, 10)
+  expect story(night, :hospital) == "open g, tree m, dark hospital"
+}
+
+test "of two things that would each lose the wind farm, the first is blamed" {
+  (tree_at, gusts_from, cause) = each((1, 5, "tree a"), (5, 1, "wind gusts"))
+  var night = night_with([tree(tree_at, :a)], gusts_from)
+  run_until(edit night, 30)
+  expect story(night, :harbor) == "{cause}, collapse, dark harbor"
+}
+
+test "trouble in another piece isn't blamed" {
+  var night = night_with([tree(10, :g), tree(11, :m)], gusts_from: 30)
+  obey_at(edit night, 0, [:switch_diesel(:south_diesel)])
+  obey_at(edit night, 35, [:switch_diesel(:south_diesel)])
+  run_until(edit night, 60)
+  expect story(night, :hospital) == "tree g, tree m, south_diesel ordered, dark hospital"
+  expect story(night, :harbor) == "wind gusts, collapse, dark harbor"
+}
+
+test "the dispatcher's own orders are blamed" {
+  var night = night_with([])
+  obey_at(edit night, 1, [:less_steam, :less_steam, :less_steam])
+  run_until(edit night, 100)
+  expect story(night, :harbor) == "steam 18, steam 16, steam 14, collapse, dark harbor"
+}
+
+test "picking up too much load on a diesel is blamed" {
+  var night = night_with([], gusts_from: 1)
+  obey_at(edit night, 20, [:switch_diesel(:south_diesel)])
+  obey_at(edit night, 30, [:switch_town(:hospital)])
+  obey_at(edit night, 60, [:switch_town(:old_town)])
+  run_until(edit night, 90)
+  expect story(night, :hospital).ends_with("light old_town, collapse, dark hospital")
+  expect not story(night, :hospital).contains("light hospital")
+}
+
+test "demand that nobody answered is blamed" {
+  var night = night_with([])
+  run_until(edit night, 300)
+  expect story(night, :harbor) == "cold, collapse, dark harbor"
+}
+
+fn needs_a_cause(event: Event) -> Bool {
+  event is :line_tripped(_, _, _)
+    | :collapsed(_, _)
+    | :went_dark(_, :stranded | :collapse, _)
+    | :plant_stopped(_, :overspeed | :collapse, _)
+}
+
+// So every chain ends in the weather, the fuel, the demand or an order.
+test "every failure has a cause, and nothing else does" (
+  number: StormNumber,
+  moves: List<(u8, Order)>,
+) {
+  var night = Night(Storm(number))
+  for (wait, order) in moves {
+    obey_at(edit night, min(night.tick / 4 + wait / 8, 359), [order]) catch _ {}
+  }
+
+  run_until(edit night, 360)
+  for entry in night.journal.entries {
+    expect needs_a_cause(entry.event) == (entry.causes.size > 0)
+  }
+}
