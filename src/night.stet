@@ -111,6 +111,8 @@ fn Night.protect_generators(edit self) {
     if now <= frequency.too_low {
       @collapse(piece)
     } else if now >= frequency.too_high and @grid.running_in(piece).has(:steam) {
+      // A piece with no load can't slow down, so this waits until it's being driven faster.
+      if @grid.balance(piece).trend() is not :rising { continue }
       @stop(:steam, :overspeed, @explain(:surplus(:steam), @drifting_since(:steam)))
     }
   }

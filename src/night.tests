@@ -147,3 +147,13 @@ test "the rules hold all night, whatever the dispatcher does" (
   planned = Storm(number).strikes.filter(strike => strike.debris is :tree(_))
   expect fallen == planned.map(strike => (strike.tick, strike.line))
 }
+
+test "steam can be relit beside a wind farm that was left spinning fast" {
+  var night = night_with([])
+  for town in Town.all { night.obey(:switch_town(town)) }
+  run_until(edit night, 10)
+  expect night.steam.state is :tripped
+  night.obey(:more_steam)
+  run_until(edit night, 30)
+  expect night.steam.offer() == 4000
+}
