@@ -11,7 +11,7 @@ pub type Trouble = overload(Line) | shortage(Site) | surplus(Site)
 
 // How bad a trouble is, in thousandths of the line's rating, or of the piece's demand or supply.
 // It's 0 if there's no trouble.
-fn strain(grid: Grid, trouble: Trouble) -> Int {
+pub fn strain(grid: Grid, trouble: Trouble) -> Int {
   match trouble {
     :overload(line) => {
       // This is the flow that would serve the towns in full, since starving them is no relief.

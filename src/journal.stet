@@ -36,7 +36,10 @@ pub fn Event.lost_line(self) -> Line? {
 // An entry's position in the journal.
 pub type EntryId = Size
 
-pub data Entry { tick: Int, event: Event, causes: List<EntryId> = [] }
+// Something that would have eased a failure.
+pub type Remedy = reclose(Line) | start(Plant) | more_steam | less_steam | cut_off(Town)
+
+pub data Entry { tick: Int, event: Event, causes: List<EntryId> = [], remedies: List<Remedy> = [] }
 
 pub type Journal { pub readonly entries: List<Entry> = [] }
   // Every cause is something that really happened, and before its effect.

@@ -1,12 +1,12 @@
 // One night on the island, a tick at a time. Nothing here knows about the screen.
-part orders
+part orders, remedies
 
 import ./causes { Trouble }
 import ./frequency
-import ./generators { Diesel, Steam, WindFarm, steam_step }
+import ./generators { Diesel, Steam, WindFarm, steam_minimum, steam_step }
 import ./grid { Grid, Trend, towns_in }
 import ./island { Demand, DieselPlant, Line, Plant, Site, Town, site_count, town_count }
-import ./journal { DarkReason, Entry, EntryId, Event, Journal, StopReason }
+import ./journal { DarkReason, Entry, EntryId, Event, Journal, Remedy, StopReason }
 import ./network { Piece }
 import ./relay { Relay }
 import ./storm { Storm, cut_out_speed }
@@ -121,12 +121,12 @@ fn Night.protect_generators(edit self) {
 fn Night.collapse(edit self, piece: Piece) {
   site = piece.sites[0]
   why = @explain(:shortage(site), @drifting_since(site))
-  collapse = @record(:collapsed(piece, @grid.balance(piece)), why)
+  collapse = Explanation { causes: [@record(:collapsed(piece, @grid.balance(piece)), why)] }
   for town in towns_in(piece) {
-    if @is_lit(town) { @darken(town, :collapse, [collapse]) }
+    if @is_lit(town) { @darken(town, :collapse, collapse) }
   }
 
-  for plant in @grid.running_in(piece) { @stop(plant, :collapse, [collapse]) }
+  for plant in @grid.running_in(piece) { @stop(plant, :collapse, collapse) }
 }
 
 fn Night.run_weather(edit self) {
@@ -188,7 +188,7 @@ fn Night.offer(self, plant: Plant) -> Kilowatts? {
   }
 }
 
-fn Night.stop(edit self, plant: Plant, reason: StopReason, take why: List<EntryId> = []) {
+fn Night.stop(edit self, plant: Plant, reason: StopReason, take why: Explanation = Explanation {}) {
   offer = @offer(plant) else panic("only a running generator can stop")
   _ = @record(:plant_stopped(plant, reason, offer), why)
   match plant {
@@ -205,7 +205,7 @@ fn Night.set_line(edit self, line: Line, state: LineState) {
   @settle()
 }
 
-fn Night.darken(edit self, town: Town, reason: DarkReason, take why: List<EntryId> = []) {
+fn Night.darken(edit self, town: Town, reason: DarkReason, take why: Explanation = Explanation {}) {
   _ = @record(:went_dark(town, reason, town.draw(@demand)), why)
   @lit[Int(town)] = false
   @grid.demands[Int(town)] = 0
@@ -228,10 +228,15 @@ fn Night.settle(edit self) {
   }
 }
 
-fn Night.explain(self, trouble: Trouble, since: Int) -> List<EntryId> {
-  causes.find(@journal.entries, @grid, trouble, since)
+data Explanation { causes: List<EntryId> = [], remedies: List<Remedy> = [] }
+
+fn Night.explain(self, trouble: Trouble, since: Int) -> Explanation {
+  Explanation {
+    causes: causes.find(@journal.entries, @grid, trouble, since),
+    remedies: @remedies(trouble),
+  }
 }
 
-fn Night.record(edit self, take event: Event, take why: List<EntryId> = []) -> EntryId {
-  @journal.record(Entry { tick: @tick, event, causes: why })
+fn Night.record(edit self, take event: Event, take why: Explanation = Explanation {}) -> EntryId {
+  @journal.record(Entry { tick: @tick, event, causes: why.causes, remedies: why.remedies })
 }

@@ -157,3 +157,18 @@ test "steam can be relit beside a wind farm that was left spinning fast" {
   run_until(edit night, 30)
   expect night.steam.offer() == 4000
 }
+
+fn first_remedies(take night: Night) -> List<Remedy> {
+  run_until(edit night, 100)
+  night.journal.entries.first_where(entry => entry.causes.size > 0)?.remedies
+    else panic("nothing failed")
+}
+
+test "a failure lists what would have helped, and nothing that wouldn't" {
+  expect first_remedies(night_with([], gusts_from: 1))
+    == [:more_steam, :start(:north_diesel), :start(:south_diesel)]
+
+  // G has been cleared by then, and the north diesel is on the other side of the break.
+  expect first_remedies(night_with([tree(1, :g), tree(70, :m)]))
+    == [:reclose(:g), :start(:south_diesel)]
+}

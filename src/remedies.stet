@@ -1,0 +1,42 @@
+// What the dispatcher could have done about a failure, for the report to suggest.
+part of night
+
+// Each was open to them, and takes at least a quarter off the trouble on a copy of the grid. The
+// best come first, but cutting off a town is the last resort.
+fn Night.remedies(self, trouble: Trouble) -> List<Remedy> {
+  var options = List<Remedy>()
+  for line in Line.all {
+    if @line_state(line) is :open { options.push(:reclose(line)) }
+  }
+
+  for plant, diesel in @diesels {
+    if diesel.offer() is none and diesel.has_fuel() { options.push(:start(plant)) }
+  }
+
+  if @steam.offer() is not none { options += [:more_steam, :less_steam] }
+  options += Town.all
+    .filter(town => @is_lit(town) and town != :hospital)
+    .map(town => Remedy.cut_off(town))
+
+  actual = causes.strain(@grid, trouble)
+  var helpful = options
+    .map(remedy => (causes.strain(with_remedy(@grid, remedy), trouble), remedy))
+    .filter(((left, _)) => left * 4 <= actual * 3)
+  helpful.sort_by(((left, remedy)) => (remedy is :cut_off(_), left))
+  helpful.first_items(max_remedies).map(((_, remedy)) => remedy)
+}
+
+const max_remedies = 3
+
+fn with_remedy(take changed: Grid, remedy: Remedy) -> Grid {
+  match remedy {
+    :reclose(line) => changed.closed[Int(line)] = true
+    :start(plant) => changed.offers[Int(plant)] = plant.capacity
+    :more_steam => changed.offers[Int(Plant.steam)] = Plant.steam.capacity
+    :less_steam => changed.offers[Int(Plant.steam)] = steam_minimum
+    :cut_off(town) => changed.demands[Int(town)] = 0
+  }
+
+  changed.synchronize()
+  changed
+}
