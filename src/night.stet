@@ -238,5 +238,6 @@ fn Night.explain(self, trouble: Trouble, since: Int) -> Explanation {
 }
 
 fn Night.record(edit self, take event: Event, take why: Explanation = Explanation {}) -> EntryId {
+  // allow(slow-guard): an entry has only a few causes.
   @journal.record(Entry { tick: @tick, event, causes: why.causes, remedies: why.remedies })
 }
