@@ -53,6 +53,11 @@ pub table Plant | title: Str     | site: Site    | capacity: Kilowatts | inertia
   south_diesel  | "South diesel" | :south_diesel | 5000                | 20
 }
 
+pub fn Site.title(self) -> Str {
+  if Town.all.first_where(town => town.site == self) is some(town) { return town.title }
+  Plant.all.first_where(plant => plant.site == self)?.title else panic("a site is empty")
+}
+
 pub type DieselPlant = Plant where it is :north_diesel | :south_diesel
 
 // A flow is positive from `from` to `to`. Of two paths, the one with more `admittance` takes more

@@ -1,0 +1,107 @@
+// Events, refusals and remedies, in the player's words.
+import ./island { Line, Plant, site_count }
+import ./grid { towns_in }
+import ./journal { Entry, Event, Remedy, StopReason }
+import ./network { Piece }
+import ./night { Refusal }
+import ./units { megawatts, span_text, whole_minutes }
+
+pub fn event_text(event: Event) -> Text {
+  match event {
+    :tree_fell(line, _) => "A tree fell across {line_text(line)}"
+    :branch_hit(line) => "A flying branch knocked out {line_text(line)}"
+    :tree_cleared(line) => "The crew cleared line {line.letter()}, and it can be reclosed"
+    :line_opened(line) => "You opened {line_text(line)}"
+    :line_closed(line) => "You reclosed {line_text(line)}"
+    :line_tripped(line, flow, warned_ticks) => {
+      load = "carrying {megawatts(flow)} MW, rated {megawatts(line.rating)}"
+      "Line {line.letter()} tripped after {span_text(warned_ticks)} overloaded, {load}"
+    }
+    :plant_started(plant) => "{plant.title} came on line"
+    :plant_stopped(plant, reason, _) => stop_text(plant, reason)
+    :steam_ordered(from, to) => {
+      direction = if to > from { "up" } else { "down" }
+      "You ordered steam {direction} from {from / 1000} to {to / 1000} MW"
+    }
+    :demand_rose(from, to) =>
+      "{to.reason}, and demand rose {to.percent * 100 / from.percent - 100}%"
+    :collapsed(piece, balance) => {
+      gap = "{megawatts(balance.demand)} MW wanted, {megawatts(balance.supply)} made"
+      "{piece_name(piece)} collapsed with {gap}"
+    }
+    :went_dark(town, :cut_off, _) => "You cut off {town.title}"
+    :went_dark(town, :stranded, _) => "{town.title} was left with no path to a running generator"
+    :went_dark(town, :collapse, _) => "{town.title} went dark"
+    :reconnected(town) => "You reconnected {town.title}"
+  }
+}
+
+fn stop_text(plant: Plant, reason: StopReason) -> Text {
+  match reason {
+    :ordered => "You stopped the {plant.title.lower_ascii()}"
+    :gusts => "Gusts shut down the {plant.title.lower_ascii()}"
+    :no_fuel => "{plant.title} ran out of fuel"
+    :overspeed => "{plant.title} had too little load, raced and tripped"
+    :collapse => "{plant.title} tripped in the collapse"
+  }
+}
+
+fn line_text(line: Line) -> Text {
+  "line {line.letter()} ({line.from.title()} to {line.to.title()})"
+}
+
+// A piece is named for its largest town, or else for its first site.
+pub fn piece_name(piece: Piece) -> Text {
+  if piece.sites.size == site_count { return "Island grid" }
+  largest = towns_in(piece).max_by(town => town.people) else return piece.sites[0].title()
+  "{largest.title} grid"
+}
+
+pub fn refusal_text(refusal: Refusal) -> Text {
+  match refusal {
+    :steam_at_limit => "The steam plant can't be ordered any further."
+    :steam_is_down => "The steam plant takes no orders until it's relit."
+    :no_fuel(plant) => "{plant.title} has no fuel left."
+    :no_supply(town) => "No power reaches {town.title}. Reclose a line or start a diesel first."
+    :still_hot(line, left) =>
+      "Line {line.letter()} is too hot to reclose for another {countdown(left)}."
+    :under_tree(line, left) => "Line {line.letter()} is under a tree for another {countdown(left)}."
+  }
+}
+
+pub fn remedy_text(remedy: Remedy) -> Text {
+  match remedy {
+    :reclose(line) => "reclosing line {line.letter()}"
+    :start(plant) => "running the {plant.title.lower_ascii()}"
+    :more_steam => "more steam sooner"
+    :less_steam => "less steam sooner"
+    :cut_off(town) => "cutting off {town.title}"
+  }
+}
+
+// A wait, in seconds of play.
+pub fn countdown(ticks: Int) -> Text { "{whole_minutes(ticks)}s" }
+
+// Several presses of a steam key read better as one order. This is none unless `next` carries on
+// where `first` left off.
+pub fn joined_order(first: Entry, next: Entry) -> Entry? {
+  (:steam_ordered(start, middle), :steam_ordered(from, end)) =
+    (first.event, next.event) else return none
+  if from != middle or (middle > start) != (end > from) { return none }
+  Entry { ..first, event: :steam_ordered(start, end) }
+}
+
+expect event_text(:tree_fell(:e, true)) == "A tree fell across line E (Steam plant to Old Town)"
+
+expect event_text(:line_tripped(:h, 20_000, 97))
+  == "Line H tripped after 25 min overloaded, carrying 20.0 MW, rated 18.0"
+
+expect piece_name(Piece { sites: [:south_diesel, :sandend, :hospital] }) == "Sandend grid"
+expect piece_name(Piece { sites: [:wind] }) == "Wind farm"
+
+test "steam orders are joined only if they go the same way" {
+  first = Entry { tick: 4, event: :steam_ordered(20_000, 18_000) }
+  expect joined_order(first, Entry { tick: 5, event: :steam_ordered(18_000, 16_000) })
+    == Entry { tick: 4, event: :steam_ordered(20_000, 16_000) }
+  expect joined_order(first, Entry { tick: 5, event: :steam_ordered(18_000, 20_000) }) is none
+}
