@@ -16,9 +16,10 @@ pub fn next(now: Millihertz, supply: Int, demand: Int, inertia: Int) -> Milliher
 
   // It sinks whenever demand outruns supply, however slightly, and never otherwise.
   claim (result < now) == (demand > supply)
-  claim if result > now { supply > demand }
+  claim (result > now) == (supply > demand)
 
-  now + (supply - demand).floor_div(inertia)
+  gap = supply - demand
+  now + if gap < 0 { gap.floor_div(inertia) } else { gap.ceil_div(inertia) }
 }
 
 // The steam plant's valves can give a little more or less than its boiler, at once.
@@ -28,7 +29,7 @@ const steam_bypass = 4000
 // The others give all that they have up to `spill_start`. By `spill_end`, every generator has
 // backed off as far as it can.
 const spill_start = 50_200
-pub const spill_end = 51_000
+const spill_end = 51_000
 
 // What a running generator gives at that frequency, if its boiler, engine or wind has `offer`.
 pub fn governed_output(plant: Plant, offer: Kilowatts, now: Millihertz) -> Kilowatts {
@@ -40,6 +41,9 @@ pub fn governed_output(plant: Plant, offer: Kilowatts, now: Millihertz) -> Kilow
   band = spill_end - spill_start
   offer * (spill_end - now).clamp(0, band) / band
 }
+
+// Within this band the generators can still answer a gap by themselves.
+pub fn is_normal(now: Millihertz) -> Bool { 49_500 <= now <= spill_end }
 
 pub fn text(now: Millihertz) -> Text { "{(F64(now) / 1000.0).to_fixed(2)} Hz" }
 

@@ -1,5 +1,5 @@
 // The game's colors. Whatever a color says is also said in words, for terminals that have none.
-import extra/tui { Color, Style }
+import extra/tui { Color, Frame, Style }
 
 pub const sea = Color.numbered(17)
 pub const land = Color.numbered(234)
@@ -21,4 +21,10 @@ pub fn on_black(color: Color) -> Style { Style { color, background: black } }
 // Dark letters on a colored plate. It's drawn in reverse, so that it's still a plate without color.
 pub fn plate(color: Color) -> Style {
   Style { color, background: black, reverse: true, bold: true }
+}
+
+pub fn clear(edit frame: Frame) {
+  for row in 0..frame.rows {
+    frame.put(0, row, " ".repeat(frame.columns), on_black(white))
+  }
 }
