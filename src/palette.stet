@@ -1,5 +1,5 @@
 // The game's colors. Whatever a color says is also said in words, for terminals that have none.
-import extra/tui { Color, Frame, Style }
+import extra/tui { Color, Frame, Run, Style }
 
 pub const sea = Color.numbered(17)
 pub const land = Color.numbered(234)
@@ -27,4 +27,15 @@ pub fn clear(edit frame: Frame) {
   for row in 0..frame.rows {
     frame.put(0, row, " ".repeat(frame.columns), on_black(white))
   }
+}
+
+// A row of keys, each with what it does.
+pub fn key_hints(hints: [(Str, Str)]) -> List<Run> {
+  var runs = List<Run>()
+  for (key, action) in hints {
+    runs.push(Run { text: " {key}", style: Style { ..on_black(cyan), bold: true } })
+    runs.push(Run { text: " {action} ", style: on_black(gray) })
+  }
+
+  runs
 }

@@ -1,0 +1,133 @@
+// The dispatcher's desk: the clock and the weather, the gauges, the map, the news and the keys.
+import extra/tui { Color, Frame, Run }
+import ./app { App }
+import ./frequency
+import ./gauges
+import ./island { Line }
+import ./journal { Event }
+import ./map
+import ./night { Night }
+import ./palette { amber, cyan, gray, on_black, plate, red, white }
+import ./terrain
+import ./units { clock_text, dawn, megawatts }
+import ./wording { countdown }
+
+const news_rows = 3
+const map_top = 1 + gauges.rows
+
+pub const min_columns = terrain.chart_columns
+pub const min_rows = map_top + terrain.chart_rows + news_rows + 1
+
+pub fn draw(edit frame: Frame, app: App) {
+  require frame.columns >= min_columns and frame.rows >= min_rows
+
+  palette.clear(edit frame)
+  draw_header(edit frame, app)
+
+  var dials = Frame((frame.columns, gauges.rows))
+  gauges.draw(edit dials, app.night.grid)
+  frame.put_frame(0, 1, dials)
+
+  news_top = frame.rows - 1 - news_rows
+  var chart = Frame((frame.columns, news_top - map_top))
+  map.draw(edit chart, app.night)
+  frame.put_frame(0, map_top, chart)
+
+  for row, item in news(app) { frame.put(0, news_top + row, " {item.text} ", item.style) }
+  frame.put_row(0, frame.rows - 1, palette.key_hints(keys))
+}
+
+const keys = [
+  ("↑↓", "steam"),
+  ("N S", "diesels"),
+  ("1-6", "towns"),
+  ("A-M", "lines"),
+  ("Space", "pause"),
+  ("Tab", "skip"),
+  ("?", "help"),
+]
+
+fn draw_header(edit frame: Frame, app: App) {
+  night = app.night
+  frame.put(0, 0, " {clock_text(night.tick)} ", plate(white))
+  speed = night.storm.speed_at(night.tick)
+  frame.put(
+    8,
+    0,
+    "dawn {clock_text(dawn)}  storm {night.storm.number}  wind {speed} km/h",
+    on_black(gray),
+  )
+  if night.storm.known_squall(night.tick) is some(squall) {
+    wait = squall.start - night.tick
+    frame.put(
+      47,
+      0,
+      if wait > 0 { " Wind farm stops in {countdown(wait)} " } else { " SQUALL " },
+      plate(amber),
+    )
+  }
+
+  pace = if app.is_paused { " PAUSED " } else if app.is_skipping { " SKIP » " } else { "" }
+  frame.put(frame.columns - pace.char_count(), 0, pace, plate(cyan))
+}
+
+// The latest events, and below them whatever needs attention now, which crowds them out.
+fn news(app: App) -> List<Run> {
+  var items = app.night.journal.entries.filter_map(entry => {
+    color = try news_color(entry.event)
+    Run {
+      text: "{clock_text(entry.tick)} {wording.event_text(entry.event)}",
+      style: on_black(color),
+    }
+  })
+
+  if app.refusal() is some(refusal) {
+    items.push(Run { text: wording.refusal_text(refusal), style: plate(amber) })
+  }
+
+  for alarm in [frequency_alarm(app.night), overload_alarm(app.night)] {
+    if alarm is some(text) { items.push(Run { text, style: plate(red) }) }
+  }
+
+  items.last_items(news_rows)
+}
+
+// This is none for an event that would only bury more important news.
+fn news_color(event: Event) -> Color? {
+  match event {
+    :steam_ordered(_, _) | :went_dark(_, :collapse, _) | :plant_stopped(_, :collapse, _) => none
+    :line_opened(_) | :line_closed(_) | :reconnected(_) | :plant_started(_) => gray
+    :went_dark(_, :cut_off, _) | :plant_stopped(_, :ordered, _) => gray
+    :tree_cleared(_) => cyan
+    :tree_fell(_, _) | :branch_hit(_) | :demand_rose(_, _) | :plant_stopped(_, _, _) => amber
+    :line_tripped(_, _, _) | :collapsed(_, _) | :went_dark(_, :stranded, _) => red
+  }
+}
+
+fn frequency_alarm(night: Night) -> Text? {
+  grid = night.grid
+  runaways = grid.pieces().filter_map(piece => {
+    now = try grid.frequency(piece)
+    is_worsening = grid.balance(piece).trend()
+      == if now < frequency.nominal { :sinking } else { :rising }
+    if is_worsening and not frequency.is_normal(now) { (piece, now) } else { none }
+  })
+
+  (worst, _) = try runaways.max_by(((_, now)) => (now - frequency.nominal).abs())
+  (name, balance) = (wording.piece_name(worst), grid.balance(worst))
+  gap = megawatts((balance.supply - balance.demand).abs())
+  if balance.trend() is :sinking {
+    "{name} is {gap} MW short. Add power or cut off a town before 47 Hz."
+  } else {
+    "{name} has {gap} MW too much. Ease off steam or add load before 53 Hz."
+  }
+}
+
+// The map has a countdown on every overloaded line. This names the one that will go first.
+fn overload_alarm(night: Night) -> Text? {
+  warnings = Line.all.filter_map(line => night.warning(line).map(ticks => (line, ticks)))
+  (first, left) = try warnings.min_by(((_, ticks)) => ticks)
+  load = "{megawatts(night.grid.flow(first).abs())} MW, rated {megawatts(first.rating)}"
+  others = if warnings.size > 1 { " {warnings.size - 1} more overloaded." } else { "" }
+  "Line {first.letter()} is carrying {load}, and trips in {countdown(left)}.{others}"
+}
