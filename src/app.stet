@@ -2,6 +2,7 @@
 import ./frequency
 import ./island { Line }
 import ./night { Night, Order, Refusal }
+import ./report { Report, Score }
 import ./storm { Storm, StormNumber }
 import ./units { minutes }
 
@@ -19,6 +20,8 @@ pub type App {
   pub readonly is_skipping: Bool = false,
   // The last order, if it was refused, and the tick in which that happened.
   refused: (Refusal, Int)? = none,
+  // Of the nights that were finished before this one.
+  best_scores: Map<StormNumber, Score> = Map(),
 }
 
 pub fn App.new(number: StormNumber) -> App { App { night: Night(Storm(number)) } }
@@ -65,7 +68,21 @@ fn is_in_trouble(current: Night) -> Bool {
 }
 
 pub fn App.retry(edit self) { @begin(@night.storm.number) }
+pub fn App.next_storm(edit self) { @begin(@night.storm.number % storm.max_number + 1) }
+
+pub fn App.earlier_best(self) -> Score? { @best_scores.get(@night.storm.number) }
 
 fn App.begin(edit self, number: StormNumber) {
-  self = App { night: Night(Storm(number)), screen: :map }
+  if @night.is_over() {
+    score = Report(@night.journal.entries).score()
+    edit best = @best_scores.get_or_insert(@night.storm.number, score)
+    if score > best { best = score }
+  }
+
+  self = App { night: Night(Storm(number)), screen: :map, best_scores: @best_scores }
+}
+
+// Leaves the island to itself until dawn.
+pub fn App.walk_away(edit self) {
+  while not @night.is_over() { @night.advance() }
 }

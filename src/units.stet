@@ -22,6 +22,7 @@ pub fn clock_text(tick: Int) -> Text {
 }
 
 pub fn span_text(ticks: Int) -> Text {
+  if ticks == 0 { return "a moment" }
   count = whole_minutes(ticks)
   if count < 60 { "{count} min" } else { "{count / 60} h {(count % 60).zero_pad(2)} min" }
 }

@@ -1,11 +1,13 @@
 // Which screen is shown, and what each key does.
 import extra/term_ui as ui
-import extra/tui { Key }
+import extra/tui { Key, Run }
 import ./app { App }
 import ./briefing
+import ./debrief
 import ./desk { min_columns, min_rows }
 import ./island { Line, Town }
 import ./night { Order }
+import ./palette
 import ./units { tick_period }
 
 // This runs again after every key or timer, so the state changes only inside a handler.
@@ -19,6 +21,7 @@ pub fn show(edit app: App) {
     }
 
     match app.screen {
+      _ if app.night.is_over() => show_debrief(edit app, columns, rows)
       :briefing => show_briefing(edit app)
       :map => show_map(edit app)
       :leaving => show_leaving(edit app)
@@ -43,7 +46,7 @@ fn show_map(edit app: App) {
     :tab => app.toggle_skip()
     :char('?') => app.screen = :briefing
     :char('q' | 'r') | :escape => app.screen = :leaving
-    else => if not app.night.is_over() and order_for(key) is some(order) { app.order(order) }
+    else => if order_for(key) is some(order) { app.order(order) }
   })
 
   if app.is_running() and ui.every("clock", tick_period) { app.beat() }
@@ -66,15 +69,48 @@ fn order_for(key: Key) -> Order? {
 fn show_leaving(edit app: App) {
   ui.canvas((edit frame) => desk.draw(edit frame, app))
   ui.dialog("leaving", "Leave the desk?", () => {
-    ui.text("Y      quit\nR      retry this storm from midnight\nSpace  stay on duty")
+    ui.text(
+      "Y      quit\nR      retry this storm from midnight\nW      walk away, and read the dawn report\nSpace  stay on duty"
+    )
   })
 
   on_key(key => match key {
     :char('y') => ui.quit()
     :char('r') => app.retry()
+    :char('w') => app.walk_away()
     :char(' ' | 'n') | :escape => app.screen = :map
     else => {}
   })
+}
+
+// None of these keys gives an order in the night, so one that's pressed as dawn breaks does no
+// harm.
+const debrief_keys = [
+  ("↑↓ PgUp PgDn", "scroll"),
+  ("R", "retry this storm"),
+  ("T", "try another"),
+  ("Q", "quit"),
+]
+
+fn show_debrief(edit app: App, columns: Int, rows: Int) {
+  var page = debrief.rows(app.night, app.earlier_best(), columns - 3)
+  page.grow_to(rows - 1, [])
+  ui.scroll_list("debrief", page.size, at => black_row(page[at], margin: 1))
+  black_row(palette.key_hints(debrief_keys), margin: 0)
+  if is_letter_pressed('r') { app.retry() }
+  if is_letter_pressed('t') { app.next_storm() }
+  if is_letter_pressed('q') { ui.quit() }
+}
+
+fn black_row(runs: [Run], margin: Int) {
+  ui.canvas(height: :fixed(1), (edit frame) => {
+    palette.clear(edit frame)
+    frame.put_row(margin, 0, runs)
+  })
+}
+
+fn is_letter_pressed(letter: Char) -> Bool {
+  ui.is_pressed(:char(letter)) or ui.is_pressed(:char(letter.upper_ascii()))
 }
 
 // A letter's case doesn't matter. Keys with Ctrl are left for the library, which handles Ctrl-C.

@@ -104,13 +104,42 @@ test "leaving in the night asks first, and can retry the storm" {
   expect game.session.has_quit()
 }
 
+test "dawn brings the report, and a retry is compared with it" {
+  var game = Sitting(7)
+  game.press(" 2")
+  game.wait(6m)
+  expect game.screen().contains("Old Town: dark from 00:00 to dawn (6 h 00 min)")
+  game.press("nsa1")
+  expect game.screen().contains("Dawn report") and not game.screen().contains("best")
+  game.press("rqw")
+  expect game.screen().contains("That beats your best")
+  game.press("r2qw")
+  expect game.screen().contains("Your best is still")
+  game.press("Tqw")
+  expect game.screen().contains("storm 8") and not game.screen().contains("best")
+}
+
+test "a long report scrolls" {
+  var game = Sitting()
+  game.press(" ")
+  for _ in 0..9 {
+    game.press("11")
+    game.wait(1s)
+  }
+
+  game.press("qw")
+  expect not game.screen().contains("collapsed")
+  game.press("\x1b[6~".repeat(9))
+  expect game.screen().contains("collapsed")
+}
+
 test "any keys can be pressed, on a screen of any size" (
   number: StormNumber,
   size: (u8, u8),
   keys: List<u8>,
 ) {
   var game = Sitting(number)
-  choices = "abcdefghijklmnsrtq0123456+-? \t".char_list()
+  choices = "abcdefghijklmnsrtqw0123456+-? \t".char_list()
   for key in keys.first_items(40) {
     game.press("{choices[key % choices.size]}")
     game.wait(tick_period)

@@ -32,7 +32,9 @@ fn main() {
   terminal.add(" 4".bytes)
   wait_for(terminal, edit screen, "You cut off Harbor")
   wait_for(terminal, edit screen, "00:02")
-  terminal.add("qy".bytes)
+  terminal.add("qw".bytes)
+  wait_for(terminal, edit screen, "Harbor: dark from 00:00 to dawn")
+  terminal.add("q".bytes)
 
   // Read to the end, since it can't end while the terminal's buffer is full.
   while tasks.limit_waits(10s, () => terminal.next()) is not none {}

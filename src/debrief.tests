@@ -1,0 +1,42 @@
+import ./scenes { night_with, run_until, tree }
+
+fn page_text(night: Night) -> Text {
+  rows(night, none, 78).map(row => row.map(part => part.text).join("")).join("\n")
+}
+
+test "the page tells who was dark, for how long and why" {
+  var night = night_with([tree(1, :g), tree(5, :i), tree(30, :m)])
+  run_until(edit night, 65)
+  night.obey(:switch_line(:g))
+  night.obey(:switch_town(:hospital))
+  text = page_text(night)
+  expect text.contains("The hospital was dark for 35 min.")
+  expect text.contains("Hospital      300        35 min   ■■■····■■")
+  expect text.contains("Harbor      1,500         never   ■■■■■■■■■")
+  expect text.ends_with("""
+    Hospital: dark from 00:30 to 01:05 (35 min)
+      00:01  A tree fell across line G (Highfield to Hospital)
+      00:30  A tree fell across line M (Sandend to South diesel)
+      00:30  Hospital was left with no path to a running generator
+             ↳ Would have helped: running the south diesel
+    """)
+}
+
+test "a cascade is told once, for all the towns that it took" {
+  var night = night_with([tree(1, :e)])
+  run_until(edit night, 360)
+  text = page_text(night)
+  expect text.count("A tree fell") == 1 and text.count("Line H tripped") == 1
+  expect text.contains("Northwick, Old Town, Highfield, Harbor, Sandend, Hospital: dark from")
+}
+
+test "a night with no blackout says so" {
+  text = page_text(night_with([]))
+  expect text.contains("The hospital stayed lit.") and text.contains("Nobody sat in the dark")
+}
+
+test "the hospital didn't stay lit if it was off for a moment" {
+  var night = night_with([])
+  for _ in 0..2 { night.obey(:switch_town(:hospital)) }
+  expect page_text(night).contains("The hospital was dark for a moment.")
+}
