@@ -104,10 +104,24 @@ test "demand that nobody answered is blamed" {
   expect story(night, :harbor) == "cold, collapse, dark harbor"
 }
 
+test "a cut is traced to the overload that it eased, and one that eased nothing stands alone" {
+  var night = night_with([tree(10, :g), tree(10, :m), tree(110, :e)])
+  obey_at(edit night, 0, [:switch_diesel(:south_diesel)])
+  obey_at(edit night, 112, [:switch_town(:hospital), :switch_town(:harbor)])
+  expect story(night, :harbor).ends_with("tree e, dark harbor")
+  expect story(night, :hospital) == "dark hospital"
+}
+
+test "a cut is traced to the shortage that it eased" {
+  var night = night_with([tree(2, :j)], gusts_from: 1)
+  obey_at(edit night, 5, [:switch_town(:harbor)])
+  expect story(night, :harbor) == "wind gusts, dark harbor"
+}
+
 fn needs_a_cause(event: Event) -> Bool {
   event is :line_tripped(_, _, _)
     | :collapsed(_, _)
-    | :went_dark(_, :stranded | :collapse, _)
+    | :went_dark(_, :stranded | :collapse | :cut_for_overload(_) | :cut_for_shortage, _)
     | :plant_stopped(_, :overspeed | :collapse, _)
 }
 

@@ -97,7 +97,8 @@ fn news_color(event: Event) -> Color? {
   match event {
     :steam_ordered(_, _) | :went_dark(_, :collapse, _) | :plant_stopped(_, :collapse, _) => none
     :line_opened(_) | :line_closed(_) | :reconnected(_) | :plant_started(_) => gray
-    :went_dark(_, :cut_off, _) | :plant_stopped(_, :ordered, _) => gray
+    :went_dark(_, :cut_off | :cut_for_overload(_) | :cut_for_shortage, _) => gray
+    :plant_stopped(_, :ordered, _) => gray
     :tree_cleared(_) => cyan
     :tree_fell(_, _) | :branch_hit(_) | :demand_rose(_, _) | :plant_stopped(_, _, _) => amber
     :line_tripped(_, _, _) | :collapsed(_, _) | :went_dark(_, :stranded, _) => red

@@ -6,8 +6,9 @@ import ./units { Kilowatts }
 
 pub type StopReason = ordered | gusts | no_fuel | overspeed | collapse
 
-// A town is stranded when its piece of the grid is left with no generator running.
-pub type DarkReason = cut_off | stranded | collapse
+// The first three are the dispatcher's doing, and say what the cut relieved, if anything. A town is
+// stranded when its piece of the grid is left with no generator running.
+pub type DarkReason = cut_off | cut_for_overload(Line) | cut_for_shortage | stranded | collapse
 
 pub type Event =
   | tree_fell(Line, was_closed: Bool)

@@ -103,7 +103,11 @@ fn Night.track_drifts(edit self) {
   }
 }
 
-fn Night.drifting_since(self, site: Site) -> Int { @drifts[Int(site)].since }
+// A trend that hasn't been tracked yet began in this tick.
+fn Night.drifting_since(self, site: Site, trend: Trend) -> Int {
+  drift = @drifts[Int(site)]
+  if drift.trend == trend { drift.since } else { @tick }
+}
 
 fn Night.protect_generators(edit self) {
   for piece in @grid.pieces() {
@@ -113,14 +117,14 @@ fn Night.protect_generators(edit self) {
     } else if now >= frequency.too_high and @grid.running_in(piece).has(:steam) {
       // A piece with no load can't slow down, so this waits until it's being driven faster.
       if @grid.balance(piece).trend() is not :rising { continue }
-      @stop(:steam, :overspeed, @explain(:surplus(:steam), @drifting_since(:steam)))
+      @stop(:steam, :overspeed, @explain(:surplus(:steam), @drifting_since(:steam, :rising)))
     }
   }
 }
 
 fn Night.collapse(edit self, piece: Piece) {
   site = piece.sites[0]
-  why = @explain(:shortage(site), @drifting_since(site))
+  why = @explain(:shortage(site), @drifting_since(site, :sinking))
   collapse = Explanation { causes: [@record(:collapsed(piece, @grid.balance(piece)), why)] }
   for town in towns_in(piece) {
     if @is_lit(town) { @darken(town, :collapse, collapse) }

@@ -28,6 +28,10 @@ fn Night.remedies(self, trouble: Trouble) -> List<Remedy> {
 
 const max_remedies = 3
 
+fn Night.would_ease(self, remedy: Remedy, trouble: Trouble) -> Bool {
+  causes.strain(with_remedy(@grid, remedy), trouble) < causes.strain(@grid, trouble)
+}
+
 fn with_remedy(take changed: Grid, remedy: Remedy) -> Grid {
   match remedy {
     :reclose(line) => changed.closed[Int(line)] = true

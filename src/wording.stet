@@ -30,6 +30,9 @@ pub fn event_text(event: Event) -> Text {
       "{piece_name(piece)} collapsed with {gap}"
     }
     :went_dark(town, :cut_off, _) => "You cut off {town.title}"
+    :went_dark(town, :cut_for_overload(line), _) =>
+      "You cut off {town.title}, which eased the overload on line {line.letter()}"
+    :went_dark(town, :cut_for_shortage, _) => "You cut off {town.title}, which eased the shortage"
     :went_dark(town, :stranded, _) => "{town.title} was left with no path to a running generator"
     :went_dark(town, :collapse, _) => "{town.title} went dark"
     :reconnected(town) => "You reconnected {town.title}"
