@@ -107,8 +107,10 @@ fn undone(take grid: Grid, event: Event) -> Grid {
     :line_closed(line) => grid.closed[Int(line)] = false
     :plant_started(plant) => grid.offers[Int(plant)] = none
     :plant_stopped(plant, _, offer) => grid.offers[Int(plant)] = offer
-    :steam_ordered(from, to) => if edit grid.offers[Int(Plant.steam)] is some(level) {
-      level = if to < from { max(level, from) } else { min(level, from) }
+    // Steam that the towns needed isn't to blame. Whatever made them need it is.
+    :steam_ordered(from, to) if to > from => grid.ease_steam(from)
+    :steam_ordered(from, _) => if edit grid.offers[Int(Plant.steam)] is some(level) {
+      level = max(level, from)
     }
     :demand_rose(from, to) => for edit demand in grid.demands {
       demand = demand * from.percent / to.percent

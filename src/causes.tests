@@ -118,6 +118,22 @@ test "a cut is traced to the shortage that it eased" {
   expect story(night, :harbor) == "wind gusts, dark harbor"
 }
 
+test "steam that the towns needed is neither blamed nor advised against" {
+  var night = night_with([tree(40, :h)], gusts_from: 1)
+  obey_at(edit night, 1, [:switch_diesel(:north_diesel), :more_steam, :more_steam, :more_steam])
+  obey_at(edit night, 45, [:switch_town(:harbor)])
+  expect story(night, :harbor) == "wind gusts, tree h, dark harbor"
+  expect night.journal.entries.last()?.remedies == [:start(:south_diesel)]
+}
+
+test "steam that nobody needed is blamed when the plant races" {
+  var night = night_with([])
+  obey_at(edit night, 1, [:switch_town(:northwick), :switch_town(:sandend)])
+  obey_at(edit night, 1, [:more_steam; 5])
+  run_until(edit night, 120)
+  expect story(night, :harbor).ends_with("steam 30, steam overspeed, collapse, dark harbor")
+}
+
 fn needs_a_cause(event: Event) -> Bool {
   event is :line_tripped(_, _, _)
     | :collapsed(_, _)

@@ -61,6 +61,17 @@ pub fn Grid.balance(self, piece: Piece) -> Balance {
   }
 }
 
+// Lowers the steam plant toward `level`, but only as far as the other generators in its piece can
+// make up for it.
+pub fn Grid.ease_steam(edit self, level: Kilowatts) {
+  offer = @offers[Int(Plant.steam)] else return
+  piece = @piece_at(:steam)
+  offered =
+    Plant.all.filter(plant => piece.has(plant.site)).filter_map(plant => @offers[Int(plant)]).sum()
+  spare = max(offered - @balance(piece).demand, 0)
+  @offers[Int(Plant.steam)] = min(offer, max(level, offer - spare))
+}
+
 // The lines of a piece carry the smaller of its supply and its demand. In a shortage every town
 // gets the same fraction of what it wants, and a surplus stays in the generators, speeding them up.
 pub fn Grid.flows(self) -> Flows {

@@ -37,7 +37,7 @@ fn with_remedy(take changed: Grid, remedy: Remedy) -> Grid {
     :reclose(line) => changed.closed[Int(line)] = true
     :start(plant) => changed.offers[Int(plant)] = plant.capacity
     :more_steam => changed.offers[Int(Plant.steam)] = Plant.steam.capacity
-    :less_steam => changed.offers[Int(Plant.steam)] = steam_minimum
+    :less_steam => changed.ease_steam(steam_minimum)
     :cut_off(town) => changed.demands[Int(town)] = 0
   }
 
