@@ -1,5 +1,4 @@
 // A sitting at the game: the night that's being played, and whether its clock runs.
-import ./frequency
 import ./island { Line }
 import ./night { Night, Order, Refusal }
 import ./report { Report, Score }
@@ -63,8 +62,7 @@ fn news(current: Night) -> (Int, Bool) {
 }
 
 fn is_in_trouble(current: Night) -> Bool {
-  Line.all.any(line => current.warning(line) is not none)
-    or current.grid.frequencies.any(value => value is some(now) and not frequency.is_normal(now))
+  Line.all.any(line => current.warning(line) is not none) or not current.grid.runaways().is_empty()
 }
 
 pub fn App.retry(edit self) { @begin(@night.storm.number) }

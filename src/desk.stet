@@ -107,14 +107,7 @@ fn news_color(event: Event) -> Color? {
 
 fn frequency_alarm(night: Night) -> Text? {
   grid = night.grid
-  runaways = grid.pieces().filter_map(piece => {
-    now = try grid.frequency(piece)
-    is_worsening = grid.balance(piece).trend()
-      == if now < frequency.nominal { :sinking } else { :rising }
-    if is_worsening and not frequency.is_normal(now) { (piece, now) } else { none }
-  })
-
-  (worst, _) = try runaways.max_by(((_, now)) => (now - frequency.nominal).abs())
+  (worst, _) = try grid.runaways().max_by(((_, now)) => (now - frequency.nominal).abs())
   (name, balance) = (wording.piece_name(worst), grid.balance(worst))
   gap = megawatts((balance.supply - balance.demand).abs())
   if balance.trend() is :sinking {

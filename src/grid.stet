@@ -61,6 +61,16 @@ pub fn Grid.balance(self, piece: Piece) -> Balance {
   }
 }
 
+// The pieces whose frequency has left the normal band and is still moving away from it.
+pub fn Grid.runaways(self) -> List<(Piece, Millihertz)> {
+  @pieces().filter_map(piece => {
+    now = try @frequency(piece)
+    away: Trend = if now < frequency.nominal { :sinking } else { :rising }
+    if frequency.is_normal(now) or @balance(piece).trend() != away { return none }
+    (piece, now)
+  })
+}
+
 // Lowers the steam plant toward `level`, but only as far as the other generators in its piece can
 // make up for it.
 pub fn Grid.ease_steam(edit self, level: Kilowatts) {

@@ -94,6 +94,15 @@ test "skipping never shortens a warning" {
   expect game.app.night.tick == 8
 }
 
+test "an idle piece that was left spinning fast doesn't prevent skipping" {
+  var game = Sitting()
+  game.press(" 123456")
+  game.wait(8s)
+  game.press("\t")
+  game.wait(tick_period)
+  expect game.screen().contains("53.") and game.screen().contains("SKIP")
+}
+
 test "leaving in the night asks first, and can retry the storm" {
   var game = Sitting(7)
   game.press(" 4qr")
