@@ -23,7 +23,8 @@ const advice = """
   and at 53 Hz the steam plant trips. Each piece of a split has its own gauge.
 
   A line over 100% counts down, for at least 12s, and then trips onto the
-  others. Relieve it with a diesel or a cut on the side its arrow points to.
+  others. Relieve it with a diesel or a cut on the side its arrow points to,
+  and ease off steam to match.
 
   Squalls take away the wind farm's 12 MW. Ramp steam when one is forecast.
   """

@@ -14,24 +14,7 @@ pub type Row = List<Run>
 // `best` is the best of the earlier tries at this storm.
 pub fn rows(night: Night, best: Score?, columns: Int) -> List<Row> {
   facts = Report(night.journal.entries)
-  var page = summary(night, facts, best) + town_table(facts)
-  page += [
-    [],
-    [
-      heading(
-        if facts.blackouts.is_empty() {
-          "Nobody sat in the dark"
-        } else {
-          "Why the lights went out"
-        }
-      ),
-    ],
-  ]
-  for group in incidents(night.journal, facts) {
-    page += incident_rows(night.journal, group, columns)
-  }
-
-  page
+  summary(night, facts, best) + town_table(facts) + stories(night.journal, facts, columns)
 }
 
 fn run(text: Str, color: Color = white) -> Run { Run { text, style: on_black(color) } }
@@ -103,24 +86,33 @@ fn incidents(history: Journal, facts: Report) -> List<List<Blackout>> {
     .values()
 }
 
-fn incident_rows(history: Journal, blackouts: [Blackout], columns: Int) -> List<Row> {
-  var page: List<Row> = [[]]
-  for _, alike in blackouts.group_by(blackout => blackout.end else dawn) {
-    page += wrapped("", outage_text(alike), lamplight, columns)
-  }
+// Each story is told in full, but the advice about an event is given only once.
+fn stories(history: Journal, facts: Report, columns: Int) -> List<Row> {
+  if facts.blackouts.is_empty() { return [[], [heading("Nobody sat in the dark")]] }
 
-  for entry in story(history, blackouts) {
-    page += wrapped("  {clock_text(entry.tick)}  ", wording.event_text(entry.event), white, columns)
-    if entry.remedies.is_empty() { continue }
-    advice = entry.remedies.map(remedy => wording.remedy_text(remedy)).join(", or ")
-    page += wrapped("         ↳ ", "Would have helped: {advice}", cyan, columns)
+  var page: List<Row> = [[], [heading("Why the lights went out")]], advised = Set<Entry>()
+  for blackouts in incidents(history, facts) {
+    page.push([])
+    for _, alike in blackouts.group_by(blackout => blackout.end else dawn) {
+      page += wrapped("", outage_text(alike), lamplight, columns)
+    }
+
+    for entry in story(history, blackouts) {
+      time = "  {clock_text(entry.tick)}  "
+      page += wrapped(time, wording.event_text(entry.event), white, columns)
+      if entry.remedies.is_empty() or advised.has(entry) { continue }
+      advised.add(entry)
+      advice = entry.remedies.map(remedy => wording.remedy_text(remedy)).join(", or ")
+      page += wrapped("         ↳ ", "Would have helped: {advice}", cyan, columns)
+    }
   }
 
   page
 }
 
 fn outage_text(alike: [Blackout]) -> Text {
-  (names, first) = (alike.map(blackout => blackout.town.title).join(", "), alike[0])
+  towns = Town.all.filter(town => alike.any(blackout => blackout.town == town))
+  (names, first) = (towns.map(town => town.title).join(", "), alike[0])
   until = if first.end is some(tick) { clock_text(tick) } else { "dawn" }
   "{names}: dark from {clock_text(first.start)} to {until} ({span_text(first.ticks())})"
 }

@@ -40,3 +40,14 @@ test "the hospital didn't stay lit if it was off for a moment" {
   for _ in 0..2 { night.obey(:switch_town(:hospital)) }
   expect page_text(night).contains("The hospital was dark for a moment.")
 }
+
+test "a second collapse is traced through the first, whose advice isn't repeated" {
+  var night = night_with([], gusts_from: 1)
+  run_until(edit night, 20)
+  night.obey(:switch_diesel(:south_diesel))
+  run_until(edit night, 30)
+  night.obey(:switch_town(:old_town))
+  run_until(edit night, 90)
+  text = page_text(night)
+  expect text.count("Gusts shut down") == 2 and text.count("more steam sooner") == 1
+}
