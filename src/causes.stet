@@ -85,6 +85,8 @@ fn reverses(later: Event, earlier: Event) -> Bool {
   match (earlier, later) {
     (_, :line_closed(line)) => earlier.lost_line() == line
     (:line_closed(line), _) => later.lost_line() == line
+    // Steam is relit at its minimum, so a trip is felt until it has been ordered back up.
+    (:plant_stopped(:steam, _, lost), _) => later is :steam_ordered(_, now) and now >= lost
     (:plant_stopped(a, _, _), :plant_started(b)) | (:plant_started(a), :plant_stopped(b, _, _)) =>
       a == b
     (:went_dark(a, _, _), :reconnected(b)) | (:reconnected(a), :went_dark(b, _, _)) => a == b
@@ -106,7 +108,9 @@ fn undone(take grid: Grid, event: Event) -> Grid {
     }
     :line_closed(line) => grid.closed[Int(line)] = false
     :plant_started(plant) => grid.offers[Int(plant)] = none
-    :plant_stopped(plant, _, offer) => grid.offers[Int(plant)] = offer
+    :plant_stopped(plant, _, offer) => {
+      grid.offers[Int(plant)] = max(offer, grid.offers[Int(plant)] else 0)
+    }
     // Steam that the towns needed isn't to blame. Whatever made them need it is.
     :steam_ordered(from, to) if to > from => grid.ease_steam(from)
     :steam_ordered(from, _) => if edit grid.offers[Int(Plant.steam)] is some(level) {

@@ -134,6 +134,15 @@ test "steam that nobody needed is blamed when the plant races" {
   expect story(night, :harbor).ends_with("steam 30, steam overspeed, collapse, dark harbor")
 }
 
+test "a steam trip is still blamed while the relit boiler is low" {
+  var night = night_with([], gusts_from: 1)
+  obey_at(edit night, 20, [:more_steam])
+  obey_at(edit night, 60, [:switch_town(:old_town)])
+  run_until(edit night, 104)
+  expect story(night, :old_town)
+    == "wind gusts, collapse, steam collapse, light old_town, collapse, dark old_town"
+}
+
 fn needs_a_cause(event: Event) -> Bool {
   event is :line_tripped(_, _, _)
     | :collapsed(_, _)
