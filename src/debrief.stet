@@ -2,7 +2,7 @@
 import extra/tui { Color, Run }
 import unicode/wrapping
 import ./island { Town }
-import ./journal { Entry, Journal }
+import ./journal { Entry, EntryId, Journal }
 import ./night { Night }
 import ./palette { cyan, gray, green, lamplight, on_black, plate, red, white }
 import ./report { Blackout, Report, Score }
@@ -79,62 +79,73 @@ fn town_table(facts: Report) -> List<Row> {
   page
 }
 
-// Towns that went dark together, and for the same causes, share one story.
-fn incidents(history: Journal, facts: Report) -> List<List<Blackout>> {
-  facts.blackouts
-    .group_by(blackout => (blackout.start, history.entries[blackout.entry].causes))
-    .values()
-}
-
 // Each story is told in full, but the advice about an event is given only once.
 fn stories(history: Journal, facts: Report, columns: Int) -> List<Row> {
   if facts.blackouts.is_empty() { return [[], [heading("Nobody sat in the dark")]] }
 
-  var page: List<Row> = [[], [heading("Why the lights went out")]], advised = Set<Entry>()
-  for blackouts in incidents(history, facts) {
+  // Towns that went dark together, and for the same causes, share one story.
+  entries = with_whole_orders(history.entries)
+  incidents =
+    facts.blackouts.group_by(dark => (dark.start, dark.reason, entries[dark.entry].causes))
+
+  var page: List<Row> = [[], [heading("Why the lights went out")]], told = Set<EntryId>()
+  for _, blackouts in incidents {
     page.push([])
     for _, alike in blackouts.group_by(blackout => blackout.end else dawn) {
       page += wrapped("", outage_text(alike), lamplight, columns)
     }
 
-    for entry in story(history, blackouts) {
-      time = "  {clock_text(entry.tick)}  "
-      page += wrapped(time, wording.event_text(entry.event), white, columns)
-      if entry.remedies.is_empty() or advised.has(entry) { continue }
-      advised.add(entry)
-      advice = entry.remedies.map(remedy => wording.remedy_text(remedy)).join(", or ")
-      page += wrapped("         ↳ ", "Would have helped: {advice}", cyan, columns)
+    var story = Set<Entry>()
+    for id in history.chain(blackouts[0].entry) {
+      entry = entries[id]
+      if story.has(entry) { continue }
+      text = if id == blackouts[0].entry {
+        wording.darkening_text(towns_of(blackouts), blackouts[0].reason)
+      } else {
+        wording.event_text(entry.event)
+      }
+
+      page += wrapped("  {clock_text(entry.tick)}  ", text, white, columns)
+      if not told.has(id) { page += advice(entry, columns) }
+      story.add(entry)
+      told.add(id)
     }
   }
 
   page
 }
 
-fn outage_text(alike: [Blackout]) -> Text {
-  towns = Town.all.filter(town => alike.any(blackout => blackout.town == town))
-  (names, first) = (towns.map(town => town.title).join(", "), alike[0])
-  until = if first.end is some(tick) { clock_text(tick) } else { "dawn" }
-  "{names}: dark from {clock_text(first.start)} to {until} ({span_text(first.ticks())})"
-}
-
-// Every event that led to those blackouts, in order. A collapse speaks for the towns that it took.
-fn story(history: Journal, blackouts: [Blackout]) -> List<Entry> {
-  var told = List<Entry>()
-  for id in Set.of(blackouts.flat_map(blackout => history.chain(blackout.entry))).keys().sorted() {
-    entry = history.entries[id]
-    if entry.event is :went_dark(_, :collapse, _)
-        and blackouts.any(blackout => blackout.entry == id) {
-      continue
-    }
-
-    if told.last() is some(previous) and wording.joined_order(previous, entry) is some(joined) {
-      told[told.size - 1] = joined
+// Each press of a steam key is replaced by the whole order that it was a part of.
+fn with_whole_orders(take entries: List<Entry>) -> List<Entry> {
+  var presses = List<EntryId>()
+  for id in 0..entries.size {
+    if entries[id].event is not :steam_ordered(_, _) { continue }
+    if presses.first() is some(first)
+        and wording.joined_order(entries[first], entries[id]) is some(joined) {
+      presses.push(id)
+      for press in presses { entries[press] = joined }
     } else {
-      told.push(entry)
+      presses = [id]
     }
   }
 
-  told
+  entries
+}
+
+fn advice(entry: Entry, columns: Int) -> List<Row> {
+  if entry.remedies.is_empty() { return [] }
+  options = entry.remedies.map(remedy => wording.remedy_text(remedy)).join(", or ")
+  wrapped("         ↳ ", "Would have helped: {options}", cyan, columns)
+}
+
+fn towns_of(blackouts: [Blackout]) -> List<Town> {
+  Town.all.filter(town => blackouts.any(blackout => blackout.town == town))
+}
+
+fn outage_text(alike: [Blackout]) -> Text {
+  (names, first) = (wording.town_names(towns_of(alike)), alike[0])
+  until = if first.end is some(tick) { clock_text(tick) } else { "dawn" }
+  "{names}: dark from {clock_text(first.start)} to {until} ({span_text(first.ticks())})"
 }
 
 // The text hangs to the right of `margin`.

@@ -17,7 +17,7 @@ test "the page tells who was dark, for how long and why" {
     Hospital: dark from 00:30 to 01:05 (35 min)
       00:01  A tree fell across line G (Highfield to Hospital)
       00:30  A tree fell across line M (Sandend to South diesel)
-      00:30  Hospital was left with no path to a running generator
+      00:30  No running generator could reach Hospital
              ↳ Would have helped: running the south diesel
     """)
 }
@@ -50,4 +50,19 @@ test "a second collapse is traced through the first, whose advice isn't repeated
   run_until(edit night, 90)
   text = page_text(night)
   expect text.count("Gusts shut down") == 2 and text.count("more steam sooner") == 1
+}
+
+test "towns that are stranded together share a line" {
+  var night = night_with([tree(1, :j), tree(1, :l), tree(2, :g)])
+  run_until(edit night, 2)
+  expect page_text(night).count("could reach") == 1
+  expect page_text(night).contains("could reach Sandend, Hospital")
+}
+
+test "a steam order is told whole, even if its first presses did the harm" {
+  var night = night_with([tree(30, :c), tree(30, :f), tree(30, :l)])
+  for _ in 0..5 { night.obey(:more_steam) }
+  run_until(edit night, 90)
+  expect page_text(night).count("You ordered steam") == 1
+  expect page_text(night).contains("00:00  You ordered steam up from 20 to 30 MW")
 }

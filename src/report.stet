@@ -1,10 +1,10 @@
 // The facts of the dawn report, which all come from the journal.
 import ./island { Town }
-import ./journal { Entry, EntryId }
+import ./journal { DarkReason, Entry, EntryId }
 import ./units { dawn }
 
 // `entry` is the one in which the town went dark. `end` is none if it was still dark at dawn.
-pub data Blackout { town: Town, entry: EntryId, start: Int, end: Int? }
+pub data Blackout { town: Town, reason: DarkReason, entry: EntryId, start: Int, end: Int? }
 
 pub fn Blackout.ticks(self) -> Int { (@end else dawn) - @start }
 
@@ -27,9 +27,9 @@ pub fn Report.new(entries: [Entry]) -> Report {
         == entries[..id].any(earlier => darkens(earlier, place))
     }
 
-    :went_dark(town, _, _) = entry.event else continue
+    :went_dark(town, reason, _) = entry.event else continue
     end = entries[id..].first_where(later => later.event == :reconnected(town))?.tick
-    blackouts.push(Blackout { town, entry: id, start: entry.tick, end })
+    blackouts.push(Blackout { town, reason, entry: id, start: entry.tick, end })
   }
 
   Report { blackouts }

@@ -1,7 +1,7 @@
 // Events, refusals and remedies, in the player's words.
-import ./island { Line, Plant, site_count }
+import ./island { Line, Plant, Town, site_count }
 import ./grid { towns_in }
-import ./journal { Entry, Event, Remedy, StopReason }
+import ./journal { DarkReason, Entry, Event, Remedy, StopReason }
 import ./network { Piece }
 import ./night { Refusal }
 import ./units { megawatts, minutes, span_text, whole_minutes }
@@ -29,13 +29,21 @@ pub fn event_text(event: Event) -> Text {
       gap = "{megawatts(balance.demand)} MW wanted, {megawatts(balance.supply)} made"
       "{piece_name(piece)} collapsed with {gap}"
     }
-    :went_dark(town, :cut_off, _) => "You cut off {town.title}"
-    :went_dark(town, :cut_for_overload(line), _) =>
-      "You cut off {town.title}, which eased the overload on line {line.letter()}"
-    :went_dark(town, :cut_for_shortage, _) => "You cut off {town.title}, which eased the shortage"
-    :went_dark(town, :stranded, _) => "{town.title} was left with no path to a running generator"
-    :went_dark(town, :collapse, _) => "{town.title} went dark"
+    :went_dark(town, reason, _) => darkening_text([town], reason)
     :reconnected(town) => "You reconnected {town.title}"
+  }
+}
+
+pub fn town_names(towns: [Town]) -> Text { towns.map(town => town.title).join(", ") }
+
+pub fn darkening_text(towns: [Town], reason: DarkReason) -> Text {
+  names = town_names(towns)
+  match reason {
+    :cut_off => "You cut off {names}"
+    :cut_for_overload(line) => "You cut off {names}, easing the overload on line {line.letter()}"
+    :cut_for_shortage => "You cut off {names}, easing the shortage"
+    :stranded => "No running generator could reach {names}"
+    :collapse => "{names} went dark"
   }
 }
 
