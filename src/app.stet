@@ -1,12 +1,13 @@
 // A sitting at the game: the night that's being played, and whether its clock runs.
+import ./debrief { Row }
 import ./island { Line }
 import ./night { Night, Order, Refusal }
 import ./report { Report, Score }
 import ./storm { Storm, StormNumber }
 import ./units { minutes }
 
-// The clock runs only on the map.
-pub type Screen = briefing | map | leaving
+// The clock runs only on the map. The dawn report is laid out just once, since it can be long.
+pub type Screen = briefing | map | leaving | debrief(Frozen<List<Row>>)
 
 // Ticks in each beat of the clock, while skipping ahead.
 const skip_speed = 6
@@ -25,7 +26,7 @@ pub type App {
 
 pub fn App.new(number: StormNumber) -> App { App { night: Night(Storm(number)) } }
 
-pub fn App.is_running(self) -> Bool { @screen is :map and not @is_paused and not @night.is_over() }
+pub fn App.is_running(self) -> Bool { @screen is :map and not @is_paused }
 
 pub fn App.toggle_pause(edit self) { (@is_paused, @is_skipping) = (not @is_paused, false) }
 pub fn App.toggle_skip(edit self) { (@is_paused, @is_skipping) = (false, not @is_skipping) }
@@ -47,12 +48,19 @@ pub fn App.beat(edit self) {
 
   for _ in 0..skip_speed {
     news_before = news(@night)
-    @night.advance()
+    @advance()
     if @night.is_over() or is_in_trouble(@night) or news(@night) != news_before {
       @is_skipping = false
     }
 
     if not @is_skipping { break }
+  }
+}
+
+fn App.advance(edit self) {
+  @night.advance()
+  if @night.is_over() {
+    @screen = :debrief(Frozen.of(debrief.rows(@night, @best_scores.get(@night.storm.number))))
   }
 }
 
@@ -68,8 +76,6 @@ fn is_in_trouble(current: Night) -> Bool {
 pub fn App.retry(edit self) { @begin(@night.storm.number) }
 pub fn App.next_storm(edit self) { @begin(@night.storm.number % storm.max_number + 1) }
 
-pub fn App.earlier_best(self) -> Score? { @best_scores.get(@night.storm.number) }
-
 fn App.begin(edit self, number: StormNumber) {
   if @night.is_over() {
     score = Report(@night.journal.entries).score()
@@ -82,5 +88,5 @@ fn App.begin(edit self, number: StormNumber) {
 
 // Leaves the island to itself until dawn.
 pub fn App.walk_away(edit self) {
-  while not @night.is_over() { @night.advance() }
+  while not @night.is_over() { @advance() }
 }

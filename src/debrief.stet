@@ -11,10 +11,13 @@ import ./wording
 
 pub type Row = List<Run>
 
+// This leaves room on the smallest screen for a margin and a scroll bar.
+pub const columns = 77
+
 // `best` is the best of the earlier tries at this storm.
-pub fn rows(night: Night, best: Score?, columns: Int) -> List<Row> {
+pub fn rows(night: Night, best: Score?) -> List<Row> {
   facts = Report(night.journal.entries)
-  summary(night, facts, best) + town_table(facts) + stories(night.journal, facts, columns)
+  summary(night, facts, best) + town_table(facts) + stories(night.journal, facts)
 }
 
 fn run(text: Str, color: Color = white) -> Run { Run { text, style: on_black(color) } }
@@ -80,7 +83,7 @@ fn town_table(facts: Report) -> List<Row> {
 }
 
 // Each story is told in full, but the advice about an event is given only once.
-fn stories(history: Journal, facts: Report, columns: Int) -> List<Row> {
+fn stories(history: Journal, facts: Report) -> List<Row> {
   if facts.blackouts.is_empty() { return [[], [heading("Nobody sat in the dark")]] }
 
   // Towns that went dark together, and for the same causes, share one story.
@@ -92,7 +95,7 @@ fn stories(history: Journal, facts: Report, columns: Int) -> List<Row> {
   for _, blackouts in incidents {
     page.push([])
     for _, alike in blackouts.group_by(blackout => blackout.end else dawn) {
-      page += wrapped("", outage_text(alike), lamplight, columns)
+      page += wrapped("", outage_text(alike), lamplight)
     }
 
     var story = Set<Entry>()
@@ -105,8 +108,8 @@ fn stories(history: Journal, facts: Report, columns: Int) -> List<Row> {
         wording.event_text(entry.event)
       }
 
-      page += wrapped("  {clock_text(entry.tick)}  ", text, white, columns)
-      if not told.has(id) { page += advice(entry, columns) }
+      page += wrapped("  {clock_text(entry.tick)}  ", text, white)
+      if not told.has(id) { page += advice(entry) }
       story.add(entry)
       told.add(id)
     }
@@ -132,10 +135,10 @@ fn with_whole_orders(take entries: List<Entry>) -> List<Entry> {
   entries
 }
 
-fn advice(entry: Entry, columns: Int) -> List<Row> {
+fn advice(entry: Entry) -> List<Row> {
   if entry.remedies.is_empty() { return [] }
   options = entry.remedies.map(remedy => wording.remedy_text(remedy)).join(", or ")
-  wrapped("         ↳ ", "Would have helped: {options}", cyan, columns)
+  wrapped("         ↳ ", "Would have helped: {options}", cyan)
 }
 
 fn towns_of(blackouts: [Blackout]) -> List<Town> {
@@ -149,7 +152,7 @@ fn outage_text(alike: [Blackout]) -> Text {
 }
 
 // The text hangs to the right of `margin`.
-fn wrapped(margin: Str, text: Str, color: Color, columns: Int) -> List<Row> {
+fn wrapped(margin: Str, text: Str, color: Color) -> List<Row> {
   indent = margin.char_count()
   var page = List<Row>()
   for line in wrapping.at_spaces(text, F64(columns - indent), part => F64(part.char_count())) {

@@ -1,7 +1,7 @@
 import ./scenes { night_with, run_until, tree }
 
 fn page_text(night: Night) -> Text {
-  rows(night, none, 78).map(row => row.map(part => part.text).join("")).join("\n")
+  rows(night, none).map(row => row.map(part => part.text).join("")).join("\n")
 }
 
 test "the page tells who was dark, for how long and why" {

@@ -21,10 +21,10 @@ pub fn show(edit app: App) {
     }
 
     match app.screen {
-      _ if app.night.is_over() => show_debrief(edit app, columns, rows)
       :briefing => show_briefing(edit app)
       :map => show_map(edit app)
       :leaving => show_leaving(edit app)
+      :debrief(page) => show_debrief(edit app, page, columns, rows)
     }
   })
 }
@@ -92,11 +92,13 @@ const debrief_keys = [
   ("Q", "quit"),
 ]
 
-fn show_debrief(edit app: App, columns: Int, rows: Int) {
-  var page = debrief.rows(app.night, app.earlier_best(), columns - 3)
-  page.grow_to(rows - 1, [])
-  ui.scroll_list("debrief", page.size, at => black_row(page[at], margin: 1))
-  black_row(palette.key_hints(debrief_keys), margin: 0)
+fn show_debrief(edit app: App, page: Frozen<List<debrief.Row>>, columns: Int, rows: Int) {
+  margin = (columns - debrief.columns) / 2
+  ui.scroll_list("debrief", max(page.size, rows - 1), at => {
+    if page.get(at) is some(row) { black_row(row, margin) } else { black_row([], margin) }
+  })
+
+  black_row(palette.key_hints(debrief_keys), margin - 1)
   if is_letter_pressed('r') { app.retry() }
   if is_letter_pressed('t') { app.next_storm() }
   if is_letter_pressed('q') { ui.quit() }

@@ -1,6 +1,4 @@
 // Types into the built program, PROGRAM, on a terminal of its own, and checks what it draws.
-//
-// Keep this to starting, a key or two and quitting. Test whole screens with a ui.Session.
 import exec
 import net
 import settings
@@ -32,7 +30,9 @@ fn main() {
   terminal.add(" 4".bytes)
   wait_for(terminal, edit screen, "You cut off Harbor")
   wait_for(terminal, edit screen, "00:02")
-  terminal.add("qw".bytes)
+
+  // A key that's held down makes a thousand blackouts, and the report still has to come promptly.
+  terminal.add(("1".repeat(2000) + "qw").bytes)
   wait_for(terminal, edit screen, "Harbor: dark from 00:00 to dawn")
   terminal.add("q".bytes)
 
