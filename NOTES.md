@@ -12,3 +12,21 @@
 5. The report traces every blackout through the events that caused it, and leaves out those that had nothing to do with it.
 6. The report's times in the dark are the ones that I saw, and it never says that the hospital stayed lit if it didn't.
 7. The same storm brings the same weather, whatever I do.
+
+## Other rules that a player would notice
+- No town reconnects and no line recloses by itself. The wind farm does restart, after five minutes of wind at 80 km/h or less.
+- A town can't be reconnected while its piece has no generator running.
+- A tripped line cools for 8 minutes, and a tree takes 35 to 50 to clear. A line that a branch hit can be reclosed at once.
+- A line's countdown assumes that its flow stays the same. It shortens if the overload gets worse, but never to less than 12 seconds from its start.
+- Only the worst line trips in a tick. The others are judged again on their new flows.
+- Squalls are forecast 20 minutes ahead. Trees aren't, and a town that loses its last path to a generator goes dark at once.
+- Every storm splits the island at least once. None strikes the hospital's cable, K, or has both of the steam plant's lines down together.
+- Demand rises at 01:45, 04:10 and 05:20, to 130% of midnight's.
+- Steam gives up to 2 MW more or 4 MW less than its setting, to hold the frequency. Wind and diesels give all they have, and back off above 50.2 Hz.
+- A collapse stops every generator in its piece. Steam takes 15 minutes to relight, and comes back at 4 MW.
+- Pieces that are joined take the average of their sites' frequencies. That's the one exception to rule 3.
+- An idling diesel burns a third as much fuel as one at full output. There's no refueling.
+- The hospital has no backup of its own, and a blackout counts even if it began and ended within one pause.
+- Times in the dark are rounded up to the minute. The score weighs towns by their people, and any night that kept the hospital beats any that didn't.
+- Nothing is saved. The best score for each storm lasts until the program ends.
+- The clock stops during the briefing, the question about leaving, and while the terminal is too small.
