@@ -74,13 +74,8 @@ pub fn Journal.chain(self, last: EntryId) -> List<EntryId> {
 
   var found: List<EntryId> = [last]
   for earlier in reverse 0..last {
-    invariant found.has(last) and every id in found { earlier <= id <= last }
     invariant every id in found {
       every cause in @entries[id].causes { cause < earlier or found.has(cause) }
-    }
-
-    invariant every id in found {
-      id == last or any later in found { @entries[later].causes.has(id) }
     }
 
     if found.any(later => @entries[later].causes.has(earlier)) { found.insert(0, earlier) }

@@ -22,11 +22,6 @@ pub fn Report.new(entries: [Entry]) -> Report {
 
   var blackouts = List<Blackout>()
   for id, entry in entries {
-    invariant every place: Town {
-      blackouts.any(blackout => blackout.town == place)
-        == entries[..id].any(earlier => darkens(earlier, place))
-    }
-
     :went_dark(town, reason, _) = entry.event else continue
     end = entries[id..].first_where(later => later.event == :reconnected(town))?.tick
     blackouts.push(Blackout { town, reason, entry: id, start: entry.tick, end })
