@@ -2,7 +2,6 @@
 //
 // This is the "DC power flow" of grid planning. Each site has a phase angle, and a line carries its
 // admittance times the difference between the angles at its ends.
-import arrays
 import graph { UnionFind }
 import ./island { Line, Site, line_count, site_count }
 import ./units { SignedKilowatts }
@@ -91,7 +90,9 @@ fn phase_angles(closed: Closed, injections: Injections) -> [F64; site_count] {
     matrix[reference][reference] += 1.0
   }
 
-  solve(matrix, arrays.map(injections, power => F64(power)))
+  var powers = [0.0; site_count]
+  for site, power in injections { powers[site] = F64(power) }
+  solve(matrix, powers)
 }
 
 // Gauss-Jordan elimination. The matrix is positive definite, so no pivot is zero.
