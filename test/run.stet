@@ -27,9 +27,9 @@ fn main() {
   terminal = Exec.stream(child, :input) else panic("it has no terminal")
   var screen = tui.Pane.new(80, 24, 0)
   wait_for(terminal, edit screen, "storm 7")
-  terminal.add(" 4".bytes)
+  terminal.add(" 4s".bytes)
   wait_for(terminal, edit screen, "You cut off Harbor")
-  wait_for(terminal, edit screen, "00:02")
+  wait_for(terminal, edit screen, "South diesel came on line")
 
   // A key that's held down makes a thousand blackouts, and the report still has to come promptly.
   terminal.add(("1".repeat(2000) + "qw").bytes)
