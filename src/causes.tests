@@ -1,6 +1,6 @@
 import ./island { Town }
 import ./night { Night, Order }
-import ./scenes { night_with, run_until, tree }
+import ./scenes { night_with, run_until, switching, tree, walked_away }
 import ./storm { Storm, StormNumber }
 
 // The chain behind that town's last blackout, in a few words for each event.
@@ -141,6 +141,42 @@ test "a steam trip is still blamed while the relit boiler is low" {
   run_until(edit night, 104)
   expect story(night, :old_town)
     == "wind gusts, collapse, steam collapse, light old_town, collapse, dark old_town"
+}
+
+test "a lost generator is blamed, though the town beside it has since been cut away" {
+  night = walked_away(7, switching([:a, :c, :d]))
+  expect story(night, :northwick) == "open a, open c, open d, dark northwick"
+  expect story(night, :harbor) == "open a, collapse, dark harbor"
+}
+
+test "both lines of a split are blamed, though the part behind them has since gone dark" {
+  night = walked_away(7, switching([:c, :d, :a]))
+  expect story(night, :harbor) == "open c, open d, collapse, dark harbor"
+}
+
+test "all three lines that took the steam plant's load are blamed, though it has since gone dark" {
+  night = walked_away(7, switching([:c, :f, :l, :a]))
+  expect story(night, :harbor) == "open c, open f, open l, steam overspeed, dark harbor"
+}
+
+test "a lost generator is blamed when the cuts that followed only put the collapse off" {
+  var night = night_with([])
+  obey_at(edit night, 0, switching([:a, :c, :d]) + [:switch_town(:sandend)])
+  run_until(edit night, 200)
+  expect story(night, :harbor) == "open a, cold, collapse, dark harbor"
+}
+
+test "a line behind a split doesn't hide the split, however often it's switched" {
+  night = walked_away(7, switching([:c, :d, :a, :a, :a]))
+  expect story(night, :harbor) == "open c, open d, collapse, dark harbor"
+}
+
+test "a split that only added to a shortage is blamed whole" {
+  var night = night_with([], gusts_from: 10)
+  obey_at(edit night, 0, [:switch_diesel(:south_diesel)])
+  obey_at(edit night, 11, switching([:g, :m]))
+  run_until(edit night, 60)
+  expect story(night, :harbor) == "wind gusts, open g, open m, collapse, dark harbor"
 }
 
 fn needs_a_cause(event: Event) -> Bool {

@@ -1,8 +1,8 @@
 // Hand-made weather for tests.
 import ./island { Line }
 import ./journal { Event }
-import ./night { Night }
-import ./storm { Storm, Strike, WindSpeed }
+import ./night { Night, Order }
+import ./storm { Storm, StormNumber, Strike, WindSpeed }
 import ./units { dawn, minutes }
 
 // A tree that falls in that minute, and lies there for an hour.
@@ -21,3 +21,13 @@ pub fn run_until(edit night: Night, minute: Int) {
 }
 
 pub fn events(night: Night) -> List<Event> { night.journal.entries.map(entry => entry.event) }
+
+// A whole night of that storm, for a dispatcher who gives these orders at midnight and walks away.
+pub fn walked_away(number: StormNumber, orders: [Order]) -> Night {
+  var night = Night(Storm(number))
+  for order in orders { night.obey(order) }
+  run_until(edit night, 360)
+  night
+}
+
+pub fn switching(lines: [Line]) -> List<Order> { lines.map(line => Order.switch_line(line)) }
