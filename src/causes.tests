@@ -179,6 +179,44 @@ test "a split that only added to a shortage is blamed whole" {
   expect story(night, :harbor) == "wind gusts, open g, open m, collapse, dark harbor"
 }
 
+// A calm night in which those lines are opened at midnight. It ends before the heaters come on.
+fn replayed(lines: [Line]) -> Night {
+  var night = night_with([])
+  obey_at(edit night, 0, switching(lines))
+  while night.tick < 400 and Town.all.any(town => night.is_lit(town)) { night.advance() }
+  night
+}
+
+const splits: List<List<Line>> = [
+  [:c, :d],
+  [:b, :c],
+  [:e, :h],
+  [:g, :m],
+  [:c, :f, :l],
+  [:g, :j, :l],
+  [:b, :f, :l],
+]
+
+// This judges a story by playing the night again, and not by a copy of the grid.
+test "the openings that a story names are enough for its blackout, and no other was needed" {
+  (split, other) = (each(splits), each(Line.all))
+  if split.has(other) { return }
+  lines = each([other] + split, split + [other])
+  night = replayed(lines)
+  entries = night.journal.entries
+  var replays = Map<List<Line>, Night>()
+  for id, entry in entries {
+    :went_dark(town, _, _) = entry.event else continue
+    chain = night.journal.chain(id).map(cause => entries[cause].event)
+    named = lines.filter(line => chain.has(:line_opened(line)))
+    expect not replays.get_or_insert_by(named, () => replayed(named)).is_lit(town)
+    for unnamed in lines.filter(line => not named.has(line)) {
+      rest = lines.filter(line => line != unnamed)
+      expect not replays.get_or_insert_by(rest, () => replayed(rest)).is_lit(town)
+    }
+  }
+}
+
 fn needs_a_cause(event: Event) -> Bool {
   event is :line_tripped(_, _, _)
     | :collapsed(_, _)
