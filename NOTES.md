@@ -9,9 +9,10 @@
 2. A line trips only from the flow that it really carried, and only after I've had 12 seconds of unbroken warning.
 3. The frequency sinks whenever demand outruns supply, and never otherwise.
 4. Each piece of a split network lives on its own generation, with its own frequency. No town is lit without a generator in its piece.
-5. The report traces every blackout through the events that caused it, and leaves out those that had nothing to do with it.
+5. The report traces every blackout through the events that caused it, and leaves out those that had nothing to do with it. Events that were each needed are all named, even if the part that they cut away has since gone dark or lost its generator. Of two that would each have been enough, the first is named.
 6. The report's times in the dark are the ones that I saw, and it never says that the hospital stayed lit if it didn't.
 7. The same storm brings the same weather, whatever I do.
+8. Every blackout that I didn't simply order is traced back to the weather, the fuel, the demand or my own orders. No story begins with a trip or a collapse.
 
 ## Other rules that a player would notice
 - No town reconnects and no line recloses by itself. The wind farm does restart, after five minutes of wind at 80 km/h or less.

@@ -6,11 +6,12 @@ import ./island { Line, Plant, Site, site_count }
 import ./journal { Entry, EntryId, Event }
 import ./units { minutes }
 
-// A shortage or a surplus is in the piece that has that site.
-pub type Trouble = overload(Line) | shortage(Site) | surplus(Site)
+// A shortage or a surplus is in the piece that has that site. A split leaves no path between the
+// ends of that line.
+pub type Trouble = overload(Line) | shortage(Site) | surplus(Site) | split(Line)
 
 // How bad a trouble is, in thousandths of the line's rating, or of the piece's demand or supply.
-// It's 0 if there's no trouble.
+// It's 0 if there's no trouble, and 1000 for one that has no degrees.
 pub fn strain(grid: Grid, trouble: Trouble) -> Int {
   match trouble {
     :overload(line) => {
@@ -28,6 +29,7 @@ pub fn strain(grid: Grid, trouble: Trouble) -> Int {
       balance = at_frequency(grid, frequency.too_high).balance(grid.piece_at(site))
       thousandths(balance.supply - balance.demand, balance.supply)
     }
+    :split(line) => if grid.piece_at(line.from).has(line.to) { 0 } else { 1000 }
   }
 }
 
@@ -44,26 +46,96 @@ const least_relief = 20
 
 // `since` is the tick in which the trouble began, and `grid` is as it stood at the failure.
 pub fn find(entries: [Entry], grid: Grid, trouble: Trouble, since: Int) -> List<EntryId> {
-  actual = strain(grid, trouble)
-  var found = List<EntryId>(), rewound = grid, remaining = actual
+  var suspects = List<Suspect>()
   for id, entry in reverse entries {
-    if not is_suspect(entry, entries[id + 1..], since) { continue }
+    if is_suspect(entry, entries[id + 1..], since) { suspects.push((id, entry.event)) }
+  }
 
-    // Undoing it alone finds each of several events that were all needed, as when two trees cut
-    // off a town between them.
-    is_decisive = strain(undone(grid, entry.event), trouble) * 2 < actual
+  var found = needed(suspects, grid, trouble) + added_up(suspects, grid, trouble)
+  found.sort()
+  found.dedup()
+  found
+}
 
-    // Undoing events one after another finds those that added up, and the first of two that would
-    // each have been enough. What the dispatcher did to help is left in place.
-    further = undone(rewound, entry.event)
-    relief = remaining - strain(further, trouble)
-    added_to_it = relief > 0 and relief >= min(least_relief, remaining)
-    if relief >= 0 { (rewound, remaining) = (further, remaining - relief) }
+// An event that may be a cause. A list of them begins with the latest.
+type Suspect = (EntryId, Event)
 
-    if is_decisive or added_to_it { found.insert(0, id) }
+// The events without any one of which most of the trouble would be gone, as when two trees cut off
+// a town between them. Later events that made no difference are undone along the way, since one of
+// them may hide an earlier one: reclosing a line brings nothing if the generator behind it stopped.
+fn needed(suspects: [Suspect], grid: Grid, trouble: Trouble) -> List<EntryId> {
+  actual = strain(grid, trouble)
+  var found = List<EntryId>(), rewind = Rewind(grid, trouble)
+  for (id, event) in suspects {
+    if strain(undone(grid, event), trouble) * 2 < actual {
+      found.push(id)
+      continue
+    }
+
+    further = rewind.without(event)
+    if further.best().strain * 2 < actual { found.push(id) }
+    if further.best().strain == actual { rewind = further }
   }
 
   found
+}
+
+// Undoing events one after another finds those that added up, and the first of two that would each
+// have been enough.
+fn added_up(suspects: [Suspect], grid: Grid, trouble: Trouble) -> List<EntryId> {
+  var found = List<EntryId>(), rewind = Rewind(grid, trouble)
+  for at, (id, event) in suspects {
+    before = rewind.best()
+    if before.strain == 0 { break }
+    rewind = rewind.without(event)
+    if before.strain - rewind.best().strain < min(least_relief, before.strain) { continue }
+    found.push(id)
+
+    // The line that finished a split isn't blamed without those that began it.
+    if event.lost_line() is some(line) {
+      found += needed(suspects[at + 1..], before.grid, :split(line))
+    }
+  }
+
+  found
+}
+
+// A copy of the grid with some events undone, and how bad the trouble is there.
+data WhatIf { grid: Grid, strain: Int }
+
+// The ways in which the events so far might have been undone, with the least strain first.
+type Rewind { trouble: Trouble, what_ifs: List<WhatIf> }
+
+fn Rewind.new(grid: Grid, trouble: Trouble) -> Rewind {
+  Rewind { trouble, what_ifs: [WhatIf { grid, strain: strain(grid, trouble) }] }
+}
+
+fn Rewind.best(self) -> WhatIf { @what_ifs[0] }
+
+// Goes back past one more event, which is undone unless it helped. Where undoing it and leaving it
+// could each hide an earlier cause, both ways are kept.
+fn Rewind.without(self, event: Event) -> Rewind {
+  var what_ifs = List<WhatIf>()
+  for rank, kept in @what_ifs {
+    grid = undone(kept.grid, event)
+    gone = WhatIf { grid, strain: strain(grid, @trouble) }
+
+    // A lost line may have helped by shedding towns, and yet stand in the way of a generator. And
+    // what was put into service to no effect may be needed once an earlier loss is undone.
+    is_in_doubt = if gone.strain == kept.strain {
+      event is :line_closed(_) | :plant_started(_) | :reconnected(_)
+    } else {
+      gone.strain > kept.strain and event.lost_line() is not none
+    }
+
+    what_ifs.push_unique(if is_in_doubt or gone.strain > kept.strain { kept } else { gone })
+
+    // Only the best one branches, or their number could double with each event.
+    if is_in_doubt and rank == 0 { what_ifs.push_unique(gone) }
+  }
+
+  what_ifs.sort_by(what_if => what_if.strain)
+  Rewind { trouble: @trouble, what_ifs }
 }
 
 // Generators take a while to answer a change, so trouble may begin this long after its cause.
