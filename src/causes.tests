@@ -179,6 +179,12 @@ test "a split that only added to a shortage is blamed whole" {
   expect story(night, :harbor) == "wind gusts, open g, open m, collapse, dark harbor"
 }
 
+test "a shortage elsewhere isn't blamed for a town's losing its last generator" {
+  var night = night_with([tree(2, :g), tree(3, :m)], gusts_from: 1)
+  run_until(edit night, 3)
+  expect story(night, :hospital) == "tree g, tree m, dark hospital"
+}
+
 // A calm night in which those lines are opened at midnight. It ends before the heaters come on.
 fn replayed(lines: [Line]) -> Night {
   var night = night_with([])

@@ -1,4 +1,5 @@
-import ./scenes { night_with, run_until, tree }
+import ./scenes { night_with, run_until, switching, tree, walked_away }
+import ./storm { Storm }
 
 fn page_text(night: Night) -> Text {
   rows(night, none).map(row => row.map(part => part.text).join("")).join("\n")
@@ -65,4 +66,58 @@ test "a steam order is told whole, even if its first presses did the harm" {
   run_until(edit night, 90)
   expect page_text(night).count("You ordered steam") == 1
   expect page_text(night).contains("00:00  You ordered steam up from 20 to 30 MW")
+}
+
+// The page's stories, each with its wrapped lines joined up.
+fn story_texts(night: Night) -> List<Text> {
+  text = page_text(night).cut_text("Why the lights went out").1 else return []
+  text.trim().split_text("\n\n").map(story => story.words().list().join(" "))
+}
+
+test "towns that lose their last generator together share a story, with the diesel that ran dry" {
+  [first, second] = story_texts(walked_away(9110, [:more_steam, :switch_diesel(:south_diesel)]))
+    else panic("there aren't two stories")
+  expect first.starts_with("Highfield: dark from 02:03")
+  expect second
+    == [
+      "Northwick, Old Town, Harbor, Sandend, Hospital: dark from 02:53 to dawn (3 h 07 min)",
+      "02:20 South diesel ran out of fuel",
+      "02:31 Gusts shut down the wind farm",
+      "02:39 A tree fell across line E (Steam plant to Old Town)",
+      "02:53 Line H tripped after 15 min overloaded, carrying 24.0 MW, rated 18.0",
+      "↳ Would have helped: cutting off Old Town, or cutting off Harbor, or cutting off Northwick",
+      "02:53 No running generator could reach Northwick, Old Town, Harbor, Sandend, Hospital",
+    ].join(" ")
+}
+
+test "diesels that were only just stopped are in the story of all the towns of their piece" {
+  var night = Night(Storm(7))
+  for minute in [0, 7] {
+    run_until(edit night, minute)
+    night.obey(:switch_diesel(:north_diesel))
+    night.obey(:switch_diesel(:south_diesel))
+  }
+
+  for order in switching([:a, :e, :h]) { night.obey(order) }
+  run_until(edit night, 360)
+  expect story_texts(night) == [
+    [
+      "Northwick, Old Town, Highfield, Harbor, Sandend, Hospital: dark from 00:07 to dawn",
+      "(5 h 53 min)",
+      "00:07 You stopped the north diesel",
+      "00:07 You stopped the south diesel",
+      "00:07 You opened line A (Wind farm to Northwick)",
+      "00:07 You opened line E (Steam plant to Old Town)",
+      "00:07 You opened line H (Steam plant to Harbor)",
+      "00:07 No running generator could reach",
+      "Northwick, Old Town, Highfield, Harbor, Sandend, Hospital",
+      "↳ Would have helped: reclosing line E, or reclosing line H, or reclosing line A",
+    ].join(" "),
+  ]
+}
+
+test "towns that are stranded in one pause by different orders keep their own stories" {
+  var night = night_with([])
+  for order in switching([:g, :m, :j, :l]) { night.obey(order) }
+  expect story_texts(night).map(story => Text(story.cut(':').0)) == ["Hospital", "Sandend"]
 }
