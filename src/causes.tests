@@ -1,3 +1,4 @@
+import random
 import ./island { Town }
 import ./night { Night, Order }
 import ./scenes { night_with, run_until, switching, tree, walked_away }
@@ -243,5 +244,60 @@ test "every failure has a cause, and nothing else does" (
   run_until(edit night, 360)
   for entry in night.journal.entries {
     expect needs_a_cause(entry.event) == (entry.causes.size > 0)
+  }
+}
+
+// The night as it stood each time that towns had just been stranded, under orders given at random.
+fn strandings(number: StormNumber) -> List<Night> {
+  var orders = switching(Line.all) + Town.all.map(town => Order.switch_town(town))
+  orders += [:more_steam, :less_steam, :switch_diesel(:north_diesel), :switch_diesel(:south_diesel)]
+  var night = Night(Storm(number)), rng = random.new(number), moments = List<Night>()
+  while not night.is_over() {
+    known = night.journal.entries.size
+    if rng.below(8) == 0 {
+      night.obey(orders[rng.below(orders.size)]) catch _ {}
+    } else {
+      night.advance()
+    }
+
+    if night.journal.entries[known..].last()?.event is some(:went_dark(_, :stranded, _)) {
+      moments.push(night)
+    }
+  }
+
+  moments
+}
+
+// The entries at the end of the journal, for the towns that were just stranded.
+fn just_stranded(night: Night) -> List<(Town, Entry)> {
+  var towns = List<(Town, Entry)>()
+  for entry in reverse night.journal.entries {
+    :went_dark(town, :stranded, _) = entry.event else break
+    towns.push((town, entry))
+  }
+
+  towns
+}
+
+test "towns that are stranded together get the same advice, and the same lost lines and generators" (
+  number: StormNumber,
+) {
+  for night in strandings(number) {
+    towns = just_stranded(night)
+    (last_town, last) = towns[0]
+    piece = night.grid.piece_at(last_town.site)
+    for (town, entry) in towns {
+      expect piece.has(town.site)
+        and entry.causes == last.causes
+        and entry.remedies == last.remedies
+    }
+
+    blamed = last.causes.map(id => night.journal.entries[id].event)
+    expect blamed.all(event => event.lost_line() is not none or event is :plant_stopped(_, _, _))
+    for plant, diesel in night.diesels {
+      if piece.has(plant.site) and not diesel.has_fuel() {
+        expect blamed.any(event => event is :plant_stopped(stopped, _, _) and stopped == plant)
+      }
+    }
   }
 }
