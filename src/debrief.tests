@@ -121,3 +121,31 @@ test "towns that are stranded in one pause by different orders keep their own st
   for order in switching([:g, :m, :j, :l]) { night.obey(order) }
   expect story_texts(night).map(story => Text(story.cut(':').0)) == ["Hospital", "Sandend"]
 }
+
+test "a town that has lost its last generator is advised to start one, and not to be cut off" {
+  [collapse, stranding] =
+    story_texts(walked_away(7, switching([:c, :d]))) else panic("there aren't two stories")
+  expect collapse.contains("opened line C") and collapse.contains("opened line D")
+  expect stranding.ends_with(
+    "00:49 No running generator could reach Northwick ↳ Would have helped: running the north diesel"
+  )
+}
+
+test "a cut is still offered under a collapse, and lines that only shed a town aren't blamed" {
+  expect page_text(walked_away(7, switching([:g, :m]))).ends_with("""
+    Hospital: dark from 00:00 to dawn (6 h 00 min)
+      00:00  You opened line G (Highfield to Hospital)
+      00:00  You opened line M (Sandend to South diesel)
+      00:00  No running generator could reach Hospital
+             ↳ Would have helped: reclosing line G, or reclosing line M, or
+               running the south diesel
+
+    Northwick, Old Town, Highfield, Harbor, Sandend: dark from 01:10 to dawn (4 h
+    50 min)
+      00:49  Gusts shut down the wind farm
+      01:10  Old Town grid collapsed with 30.0 MW wanted, 22.0 made
+             ↳ Would have helped: more steam sooner, or running the north diesel,
+               or cutting off Old Town
+      01:10  Northwick, Old Town, Highfield, Harbor, Sandend went dark
+    """)
+}
