@@ -301,3 +301,23 @@ test "towns that are stranded together get the same advice, and the same lost li
     }
   }
 }
+
+test "any advice for a stranded town, if it's taken, gives that town a generator" (
+  number: StormNumber,
+) {
+  for night in strandings(number) {
+    for (town, entry) in just_stranded(night) {
+      for remedy in entry.remedies {
+        expect match remedy {
+          :start(plant) => night.grid.piece_at(town.site).has(plant.site)
+          :reclose(line) => {
+            var retried = copy night
+            retried.obey(:switch_line(line))
+            retried.grid.is_live(town.site)
+          }
+          :more_steam | :less_steam | :cut_off(_) => false
+        }
+      }
+    }
+  }
+}
