@@ -13,10 +13,15 @@
 6. The report's times in the dark are the ones that I saw, and it never says that the hospital stayed lit if it didn't.
 7. The same storm brings the same weather, whatever I do.
 8. Every blackout that I didn't simply order is traced back to the weather, the fuel, the demand or my own orders. No story begins with a trip or a collapse.
+9. Towns that lose their last generator together, in one piece, get one story, with the same causes and the same advice.
+10. The report never tells me that cutting off a town would have helped where no generator was left.
 
 ## Other rules that a player would notice
 - No town reconnects and no line recloses by itself. The wind farm does restart, after five minutes of wind at 80 km/h or less.
 - A town can't be reconnected while its piece has no generator running.
+- Only lost lines and lost generators are blamed for leaving a piece with no generator. A diesel there counts if it had run dry or tripped, or if I stopped it in the last 15 minutes.
+- The advice for such a piece is whatever would have left it a generator, even one too small for its towns, with the best first.
+- Towns that go dark in different pieces, or lose their generators by different events, keep their own stories.
 - A tripped line cools for 8 minutes, and a tree takes 35 to 50 to clear. A line that a branch hit can be reclosed at once.
 - A line's countdown assumes that its flow stays the same. It shortens if the overload gets worse, but never to less than 12 seconds from its start.
 - Only the worst line trips in a tick. The others are judged again on their new flows.

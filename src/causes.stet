@@ -6,9 +6,14 @@ import ./island { Line, Plant, Site, site_count }
 import ./journal { Entry, EntryId, Event }
 import ./units { minutes }
 
-// A shortage or a surplus is in the piece that has that site. A split leaves no path between the
-// ends of that line.
-pub type Trouble = overload(Line) | shortage(Site) | surplus(Site) | split(Line)
+// A trouble with a site is in the piece that has that site. A split leaves no path between the ends
+// of that line.
+pub type Trouble =
+  | overload(Line)
+  | shortage(Site)
+  | surplus(Site)
+  | no_generator(Site)
+  | split(Line)
 
 // How bad a trouble is, in thousandths of the line's rating, or of the piece's demand or supply.
 // It's 0 if there's no trouble, and 1000 for one that has no degrees.
@@ -29,6 +34,7 @@ pub fn strain(grid: Grid, trouble: Trouble) -> Int {
       balance = at_frequency(grid, frequency.too_high).balance(grid.piece_at(site))
       thousandths(balance.supply - balance.demand, balance.supply)
     }
+    :no_generator(site) => if grid.is_live(site) { 0 } else { 1000 }
     :split(line) => if grid.piece_at(line.from).has(line.to) { 0 } else { 1000 }
   }
 }
@@ -48,7 +54,7 @@ const least_relief = 20
 pub fn find(entries: [Entry], grid: Grid, trouble: Trouble, since: Int) -> List<EntryId> {
   var suspects = List<Suspect>()
   for id, entry in reverse entries {
-    if is_suspect(entry, entries[id + 1..], since) { suspects.push((id, entry.event)) }
+    if is_suspect(entry, entries[id + 1..], trouble, since) { suspects.push((id, entry.event)) }
   }
 
   var found = needed(suspects, grid, trouble) + added_up(suspects, grid, trouble)
@@ -141,8 +147,14 @@ fn Rewind.without(self, event: Event) -> Rewind {
 // Generators take a while to answer a change, so trouble may begin this long after its cause.
 const lag_ticks = minutes(15)
 
-fn is_suspect(entry: Entry, later: [Entry], since: Int) -> Bool {
+fn is_suspect(entry: Entry, later: [Entry], trouble: Trouble, since: Int) -> Bool {
   if is_return_to_normal(entry.event) and entry.tick < since - lag_ticks { return false }
+
+  // A relit boiler is a generator, however low it burns.
+  if trouble is :no_generator(_) and entry.event is :plant_stopped(:steam, _, _) {
+    return not later.any(other => other.event is :plant_started(:steam))
+  }
+
   not later.any(other => other.tick <= since and reverses(other.event, entry.event))
 }
 

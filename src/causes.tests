@@ -186,6 +186,18 @@ test "a shortage elsewhere isn't blamed for a town's losing its last generator" 
   expect story(night, :hospital) == "tree g, tree m, dark hospital"
 }
 
+test "a stranding is traced to the split that left a town one generator, and to that one's loss" {
+  expect story(walked_away(7, switching([:c, :d])), :northwick)
+    == "open c, open d, wind gusts, dark northwick"
+}
+
+test "a steam trip isn't blamed for a stranding once the boiler has been relit" {
+  var night = night_with([], gusts_from: 1)
+  obey_at(edit night, 20, [:more_steam])
+  obey_at(edit night, 40, [:switch_town(:hospital)] + switching([:e, :h]))
+  expect story(night, :hospital) == "wind gusts, open e, open h, dark hospital"
+}
+
 // A calm night in which those lines are opened at midnight. It ends before the heaters come on.
 fn replayed(lines: [Line]) -> Night {
   var night = night_with([])

@@ -226,9 +226,15 @@ fn Night.settle(edit self) {
 
   @grid.synchronize()
   for town in Town.all {
-    if @is_lit(town) and @grid.frequencies[Int(town.site)] is none {
-      @darken(town, :stranded, @explain(:shortage(town.site), @tick))
-    }
+    if @is_lit(town) and @grid.frequencies[Int(town.site)] is none { @strand(town.site) }
+  }
+}
+
+// The towns of a piece lose its last generator together, so they share one explanation.
+fn Night.strand(edit self, site: Site) {
+  why = @explain(:no_generator(site), @tick)
+  for town in towns_in(@grid.piece_at(site)) {
+    if @is_lit(town) { @darken(town, :stranded, why) }
   }
 }
 

@@ -19,17 +19,22 @@ fn Night.remedies(self, trouble: Trouble) -> List<Remedy> {
     .map(town => Remedy.cut_off(town))
 
   actual = causes.strain(@grid, trouble)
-  var helpful = options
-    .map(remedy => (causes.strain(with_remedy(@grid, remedy), trouble), remedy))
-    .filter(((left, _)) => left * 4 <= actual * 3)
-  helpful.sort_by(((left, remedy)) => (remedy is :cut_off(_), left))
-  helpful.first_items(max_remedies).map(((_, remedy)) => remedy)
+  var helpful = options.filter(remedy => @strain_with(remedy, trouble) * 4 <= actual * 3)
+
+  // Of the ways to get a generator back, the best leaves the towns least short.
+  measure: Trouble = if trouble is :no_generator(site) { :shortage(site) } else { trouble }
+  helpful.sort_by(remedy => (remedy is :cut_off(_), @strain_with(remedy, measure)))
+  helpful.first_items(max_remedies)
 }
 
 const max_remedies = 3
 
 fn Night.would_ease(self, remedy: Remedy, trouble: Trouble) -> Bool {
-  causes.strain(with_remedy(@grid, remedy), trouble) < causes.strain(@grid, trouble)
+  @strain_with(remedy, trouble) < causes.strain(@grid, trouble)
+}
+
+fn Night.strain_with(self, remedy: Remedy, trouble: Trouble) -> Int {
+  causes.strain(with_remedy(@grid, remedy), trouble)
 }
 
 fn with_remedy(take changed: Grid, remedy: Remedy) -> Grid {
