@@ -198,6 +198,22 @@ test "a steam trip isn't blamed for a stranding once the boiler has been relit" 
   expect story(night, :hospital) == "wind gusts, open e, open h, dark hospital"
 }
 
+// Steam is ordered far down, and Old Town is cut off to make up for it. In that tick, steam is
+// ordered all the way back, and Northwick is cut off too.
+fn steam_restored_at(tick: Int) -> Night {
+  var night = Night(Storm(7))
+  obey_at(edit night, 0, [:less_steam; 6])
+  obey_at(edit night, 20, [:switch_town(:old_town)])
+  while night.tick < tick { night.advance() }
+  for _ in 0..6 { night.obey(:more_steam) }
+  night.obey(:switch_town(:northwick))
+  night
+}
+
+test "steam that was ordered back up too late is blamed for the shortage" {
+  expect story(steam_restored_at(103), :northwick).starts_with("steam 18, steam 16, steam 14")
+}
+
 // A calm night in which those lines are opened at midnight. It ends before the heaters come on.
 fn replayed(lines: [Line]) -> Night {
   var night = night_with([])
