@@ -275,6 +275,14 @@ test "every failure has a cause, and nothing else does" (
   }
 }
 
+test "every failure has a cause, in whichever tick its cause is mended" {
+  var night = steam_restored_at(each(80..200))
+  run_until(edit night, 70)
+  for entry in night.journal.entries {
+    expect needs_a_cause(entry.event) == (entry.causes.size > 0)
+  }
+}
+
 // The night as it stood each time that towns had just been stranded, under orders given at random.
 fn strandings(number: StormNumber) -> List<Night> {
   var orders = switching(Line.all) + Town.all.map(town => Order.switch_town(town))
