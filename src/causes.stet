@@ -58,6 +58,10 @@ pub fn find(entries: [Entry], grid: Grid, trouble: Trouble, since: Int) -> List<
   }
 
   var found = needed(suspects, grid, trouble) + added_up(suspects, grid, trouble)
+
+  // If nothing explains it, something that seemed mended is still being felt, so look further back.
+  if found.is_empty() and since >= 0 { return find(entries, grid, trouble, since - lag_ticks) }
+
   found.sort()
   found.dedup()
   found
