@@ -1,8 +1,7 @@
 # Notes
 
 ## Open questions
-- SPEC.md asks for "a warning long enough to act on" and gives no length. It's taken as 12 seconds of play, which is longer than a diesel takes to start.
-- SPEC.md doesn't say whether the dispatcher may cut off the hospital. Here they may, like any neighborhood.
+None.
 
 ## Rules that must always hold
 1. Power divides among the lines that remain. A line that's out carries nothing, and no power appears or vanishes on the way.
@@ -32,6 +31,7 @@
 - A collapse stops every generator in its piece. Steam takes 15 minutes to relight, and comes back at 4 MW.
 - Pieces that are joined take the average of their sites' frequencies. That's the one exception to rule 3.
 - An idling diesel burns a third as much fuel as one at full output. There's no refueling.
+- I may cut off the hospital, like any neighborhood.
 - The hospital has no backup of its own, and a blackout counts even if it began and ended within one pause.
 - Times in the dark are rounded up to the minute. The score weighs towns by their people, and any night that kept the hospital beats any that didn't.
 - Nothing is saved. The best score for each storm lasts until the program ends.
