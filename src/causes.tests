@@ -198,6 +198,11 @@ test "a steam trip isn't blamed for a stranding once the boiler has been relit" 
   expect story(night, :hospital) == "wind gusts, open e, open h, dark hospital"
 }
 
+test "reclosing the steam plant's lines isn't blamed for a collapse" {
+  night = walked_away(7, switching([:e, :h, :h, :e, :a]))
+  expect story(night, :harbor) == "open a, collapse, dark harbor"
+}
+
 // Steam is ordered far down, and Old Town is cut off to make up for it. In that tick, steam is
 // ordered all the way back, and Northwick is cut off too.
 fn steam_restored_at(tick: Int) -> Night {
