@@ -280,6 +280,17 @@ test "every failure has a cause, and nothing else does" (
   }
 }
 
+test "lines that are opened and reclosed in one pause, with no harm done, change no story" {
+  (first, second) = (each(Line.all), each(Line.all))
+  lost: List<Line> = each([:a], [:e, :h])
+  var night = night_with([])
+  obey_at(edit night, 0, switching([first, second, second, first]))
+  if not Town.all.all(town => night.is_lit(town)) { return }
+  obey_at(edit night, 0, switching(lost))
+  run_until(edit night, 20)
+  expect story(night, :harbor) == story(replayed(lost), :harbor)
+}
+
 test "every failure has a cause, in whichever tick its cause is mended" {
   var night = steam_restored_at(each(80..200))
   run_until(edit night, 70)
