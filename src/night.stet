@@ -123,13 +123,12 @@ fn Night.protect_generators(edit self) {
 }
 
 fn Night.collapse(edit self, piece: Piece) {
-  site = piece.sites[0]
-  why = @explain(:shortage(site), @drifting_since(site, :sinking))
+  // The shortage is judged at a town, since parting a generator from the towns doesn't ease it.
+  lit_towns = towns_in(piece).filter(town => @is_lit(town))
+  largest = lit_towns.max_by(town => town.people) else panic("only demand can sink a piece")
+  why = @explain(:shortage(largest.site), @drifting_since(piece.sites[0], :sinking))
   collapse = Explanation { causes: [@record(:collapsed(piece, @grid.balance(piece)), why)] }
-  for town in towns_in(piece) {
-    if @is_lit(town) { @darken(town, :collapse, collapse) }
-  }
-
+  for town in lit_towns { @darken(town, :collapse, collapse) }
   for plant in @grid.running_in(piece) { @stop(plant, :collapse, collapse) }
 }
 
