@@ -3,7 +3,7 @@
 import ./frequency
 import ./grid { Grid }
 import ./island { Line, Plant, Site, site_count }
-import ./journal { Entry, EntryId, Event }
+import ./journal { Entry, EntryId, Event, Journal }
 import ./units { minutes }
 
 // A trouble with a site is in the piece that has that site. A split leaves no path between the ends
@@ -51,16 +51,17 @@ fn thousandths(excess: Int, whole: Int) -> Int {
 const least_relief = 20
 
 // `since` is the tick in which the trouble began, and `grid` is as it stood at the failure.
-pub fn find(entries: [Entry], grid: Grid, trouble: Trouble, since: Int) -> List<EntryId> {
+pub fn find(history: Journal, grid: Grid, trouble: Trouble, since: Int) -> List<EntryId> {
+  entries = history.entries
   var suspects = List<Suspect>()
   for id, entry in reverse entries {
     if is_suspect(entry, entries[id + 1..], trouble, since) { suspects.push((id, entry.event)) }
   }
 
-  var found = needed(suspects, grid, trouble) + added_up(suspects, grid, trouble)
+  var found = needed(history, suspects, grid, trouble) + added_up(history, suspects, grid, trouble)
 
   // If nothing explains it, something that seemed mended is still being felt, so look further back.
-  if found.is_empty() and since >= 0 { return find(entries, grid, trouble, since - lag_ticks) }
+  if found.is_empty() and since >= 0 { return find(history, grid, trouble, since - lag_ticks) }
 
   found.sort()
   found.dedup()
@@ -73,18 +74,20 @@ type Suspect = (EntryId, Event)
 // The events without any one of which most of the trouble would be gone, as when two trees cut off
 // a town between them. Later events that made no difference are undone along the way, since one of
 // them may hide an earlier one: reclosing a line brings nothing if the generator behind it stopped.
-fn needed(suspects: [Suspect], grid: Grid, trouble: Trouble) -> List<EntryId> {
+fn needed(history: Journal, suspects: [Suspect], grid: Grid, trouble: Trouble) -> List<EntryId> {
   actual = strain(grid, trouble)
-  var found = List<EntryId>(), rewind = Rewind(grid, trouble)
+  var found = List<EntryId>(), rewind = Rewind(grid, trouble), told = Set<EntryId>()
   for (id, event) in suspects {
-    if strain(undone(grid, event), trouble) * 2 < actual {
-      found.push(id)
-      continue
-    }
-
     further = rewind.without(event)
-    if further.best().strain * 2 < actual { found.push(id) }
-    if further.best().strain == actual { rewind = further }
+    if strain(undone(grid, event), trouble) * 2 < actual or further.best().strain * 2 < actual {
+      found.push(id)
+
+      // What led to a cause stays as it happened. Undoing the split that made the steam plant race,
+      // but not its trip, would blame the generators that were lost on the far side.
+      if trouble is not :split(_) { told.extend(history.chain(id)) }
+    } else if further.best().strain == actual and not told.has(id) {
+      rewind = further
+    }
   }
 
   found
@@ -92,7 +95,7 @@ fn needed(suspects: [Suspect], grid: Grid, trouble: Trouble) -> List<EntryId> {
 
 // Undoing events one after another finds those that added up, and the first of two that would each
 // have been enough.
-fn added_up(suspects: [Suspect], grid: Grid, trouble: Trouble) -> List<EntryId> {
+fn added_up(history: Journal, suspects: [Suspect], grid: Grid, trouble: Trouble) -> List<EntryId> {
   var found = List<EntryId>(), rewind = Rewind(grid, trouble)
   for at, (id, event) in suspects {
     before = rewind.best()
@@ -103,7 +106,7 @@ fn added_up(suspects: [Suspect], grid: Grid, trouble: Trouble) -> List<EntryId> 
 
     // The line that finished a split isn't blamed without those that began it.
     if event.lost_line() is some(line) {
-      found += needed(suspects[at + 1..], before.grid, :split(line))
+      found += needed(history, suspects[at + 1..], before.grid, :split(line))
     }
   }
 

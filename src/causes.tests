@@ -15,6 +15,7 @@ fn story(night: Night, town: Town) -> Text {
 fn brief(event: Event) -> Text {
   match event {
     :tree_fell(line, _) => "tree {line.name}"
+    :branch_hit(line) => "branch {line.name}"
     :line_opened(line) => "open {line.name}"
     :line_closed(line) => "close {line.name}"
     :line_tripped(line, _, _) => "trip {line.name}"
@@ -201,6 +202,19 @@ test "a steam trip isn't blamed for a stranding once the boiler has been relit" 
 test "reclosing the steam plant's lines isn't blamed for a collapse" {
   night = walked_away(7, switching([:e, :h, :h, :e, :a]))
   expect story(night, :harbor) == "open a, collapse, dark harbor"
+}
+
+test "gusts beyond a split aren't blamed when that split made the steam plant race" {
+  night = walked_away(3878, [:switch_town(:highfield), :more_steam, :more_steam])
+  expect story(night, :harbor) == "tree l, branch i, tree e, steam overspeed, dark harbor"
+  expect story(night, :old_town) == "tree l, branch i, wind gusts, tree e, dark old_town"
+}
+
+test "an empty tank is blamed only in its own piece, when a split made the steam plant race" {
+  night = walked_away(8058, [:switch_diesel(:south_diesel), :switch_town(:sandend)])
+  expect story(night, :harbor) == "tree l, tree i, tree e, steam overspeed, dark harbor"
+  expect story(night, :old_town)
+    == "tree l, tree i, south_diesel no_fuel, wind gusts, tree e, dark old_town"
 }
 
 // Steam is ordered far down, and Old Town is cut off to make up for it. In that tick, steam is

@@ -240,10 +240,7 @@ fn Night.strand(edit self, site: Site) {
 data Explanation { causes: List<EntryId> = [], remedies: List<Remedy> = [] }
 
 fn Night.explain(self, trouble: Trouble, since: Int) -> Explanation {
-  Explanation {
-    causes: causes.find(@journal.entries, @grid, trouble, since),
-    remedies: @remedies(trouble),
-  }
+  Explanation { causes: causes.find(@journal, @grid, trouble, since), remedies: @remedies(trouble) }
 }
 
 fn Night.record(edit self, take event: Event, take why: Explanation = Explanation {}) -> EntryId {
