@@ -58,7 +58,10 @@ pub fn find(history: Journal, grid: Grid, trouble: Trouble, since: Int) -> List<
     if is_suspect(entry, entries[id + 1..], trouble, since) { suspects.push((id, entry.event)) }
   }
 
-  var found = needed(history, suspects, grid, trouble) + added_up(history, suspects, grid, trouble)
+  var found = needed(history, suspects, grid, trouble).map(finding => finding.id)
+
+  // A piece has a generator or it hasn't, so nothing adds up to a stranding.
+  if trouble is not :no_generator(_) { found += added_up(history, suspects, grid, trouble) }
 
   // If nothing explains it, something that seemed mended is still being felt, so look further back.
   if found.is_empty() and since >= 0 { return find(history, grid, trouble, since - lag_ticks) }
@@ -71,16 +74,19 @@ pub fn find(history: Journal, grid: Grid, trouble: Trouble, since: Int) -> List<
 // An event that may be a cause. A list of them begins with the latest.
 type Suspect = (EntryId, Event)
 
+// A cause, and the grid on which undoing it made the difference.
+data Finding { id: EntryId, grid: Grid }
+
 // The events without any one of which most of the trouble would be gone, as when two trees cut off
 // a town between them. Later events that made no difference are undone along the way, since one of
 // them may hide an earlier one: reclosing a line brings nothing if the generator behind it stopped.
-fn needed(history: Journal, suspects: [Suspect], grid: Grid, trouble: Trouble) -> List<EntryId> {
+fn needed(history: Journal, suspects: [Suspect], grid: Grid, trouble: Trouble) -> List<Finding> {
   actual = strain(grid, trouble)
-  var found = List<EntryId>(), rewind = Rewind(grid, trouble), told = Set<EntryId>()
+  var found = List<Finding>(), rewind = Rewind(grid, trouble), told = Set<EntryId>()
   for (id, event) in suspects {
-    further = rewind.without(event)
-    if strain(undone(grid, event), trouble) * 2 < actual or further.best().strain * 2 < actual {
-      found.push(id)
+    (alone, further) = (WhatIf(undone(grid, event), trouble), rewind.without(event))
+    if [alone, further.best()].first_where(what_if => what_if.strain * 2 < actual) is some(eased) {
+      found.push(Finding { id, grid: eased.grid })
 
       // What led to a cause stays as it happened. Undoing the split that made the steam plant race,
       // but not its trip, would blame the generators that were lost on the far side.
@@ -101,12 +107,14 @@ fn added_up(history: Journal, suspects: [Suspect], grid: Grid, trouble: Trouble)
     before = rewind.best()
     if before.strain == 0 { break }
     rewind = rewind.without(event)
-    if before.strain - rewind.best().strain < min(least_relief, before.strain) { continue }
+    if not is_relief(before, rewind.best()) { continue }
     found.push(id)
 
-    // The line that finished a split isn't blamed without those that began it.
-    if event.lost_line() is some(line) {
-      found += needed(history, suspects[at + 1..], before.grid, :split(line))
+    // The line that finished a split isn't blamed without those that began it, unless the trouble
+    // is just as bad with one of those closed.
+    line = event.lost_line() else continue
+    for partner in needed(history, suspects[at + 1..], before.grid, :split(line)) {
+      if is_relief(before, WhatIf(partner.grid, trouble)) { found.push(partner.id) }
     }
   }
 
@@ -116,11 +124,19 @@ fn added_up(history: Journal, suspects: [Suspect], grid: Grid, trouble: Trouble)
 // A copy of the grid with some events undone, and how bad the trouble is there.
 data WhatIf { grid: Grid, strain: Int }
 
+fn WhatIf.new(take grid: Grid, trouble: Trouble) -> WhatIf {
+  WhatIf { strain: strain(grid, trouble), grid }
+}
+
+fn is_relief(before: WhatIf, after: WhatIf) -> Bool {
+  before.strain - after.strain >= min(least_relief, before.strain)
+}
+
 // The ways in which the events so far might have been undone, with the least strain first.
 type Rewind { trouble: Trouble, what_ifs: List<WhatIf> }
 
 fn Rewind.new(grid: Grid, trouble: Trouble) -> Rewind {
-  Rewind { trouble, what_ifs: [WhatIf { grid, strain: strain(grid, trouble) }] }
+  Rewind { trouble, what_ifs: [WhatIf(grid, trouble)] }
 }
 
 fn Rewind.best(self) -> WhatIf { @what_ifs[0] }
@@ -130,8 +146,7 @@ fn Rewind.best(self) -> WhatIf { @what_ifs[0] }
 fn Rewind.without(self, event: Event) -> Rewind {
   var what_ifs = List<WhatIf>()
   for rank, kept in @what_ifs {
-    grid = undone(kept.grid, event)
-    gone = WhatIf { grid, strain: strain(grid, @trouble) }
+    gone = WhatIf(undone(kept.grid, event), @trouble)
 
     // A lost line may have helped by shedding towns, and yet stand in the way of a generator. And
     // what was put into service to no effect may be needed once an earlier loss is undone.

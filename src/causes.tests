@@ -1,7 +1,7 @@
 import random
 import ./island { Town }
 import ./night { Night, Order }
-import ./scenes { night_with, run_until, switching, tree, walked_away }
+import ./scenes { events, night_with, run_until, switching, tree, walked_away }
 import ./storm { Storm, StormNumber }
 
 // The chain behind that town's last blackout, in a few words for each event.
@@ -215,6 +215,19 @@ test "an empty tank is blamed only in its own piece, when a split made the steam
   expect story(night, :harbor) == "tree l, tree i, tree e, steam overspeed, dark harbor"
   expect story(night, :old_town)
     == "tree l, tree i, south_diesel no_fuel, wind gusts, tree e, dark old_town"
+}
+
+test "a line of a split isn't blamed for an overload that it would have done nothing for" {
+  // With C closed, L would still have been the only way to Highfield.
+  expect story(replayed([:c, :f, :d]), :highfield) == "open f, open d, trip l, dark highfield"
+  expect story(replayed([:f, :d]), :highfield) == "open f, open d, trip l, dark highfield"
+}
+
+test "a line behind a running diesel isn't blamed for the towns that lost that diesel" {
+  night =
+    walked_away(1645, [:switch_town(:sandend), :switch_line(:f), :switch_diesel(:north_diesel)])
+  expect events(night).has(:tree_fell(:b, true))
+  expect story(night, :highfield) == "open f, tree d, cold, trip l, dark highfield"
 }
 
 // Steam is ordered far down, and Old Town is cut off to make up for it. In that tick, steam is
