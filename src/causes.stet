@@ -85,7 +85,10 @@ fn needed(history: Journal, suspects: [Suspect], grid: Grid, trouble: Trouble) -
   var found = List<Finding>(), rewind = Rewind(grid, trouble), told = Set<EntryId>()
   for (id, event) in suspects {
     (alone, further) = (WhatIf(undone(grid, event), trouble), rewind.without(event))
-    if [alone, further.best()].first_where(what_if => what_if.strain * 2 < actual) is some(eased) {
+    decisive = [alone, further.best()].first_where(
+      what_if => what_if.strain * 2 < actual and is_felt(grid, trouble, grid, what_if.grid)
+    )
+    if decisive is some(eased) {
       found.push(Finding { id, grid: eased.grid })
 
       // What led to a cause stays as it happened. Undoing the split that made the steam plant race,
@@ -107,14 +110,14 @@ fn added_up(history: Journal, suspects: [Suspect], grid: Grid, trouble: Trouble)
     before = rewind.best()
     if before.strain == 0 { break }
     rewind = rewind.without(event)
-    if not is_relief(before, rewind.best()) { continue }
+    if not is_relief(grid, trouble, before, rewind.best()) { continue }
     found.push(id)
 
     // The line that finished a split isn't blamed without those that began it, unless the trouble
     // is just as bad with one of those closed.
     line = event.lost_line() else continue
     for partner in needed(history, suspects[at + 1..], before.grid, :split(line)) {
-      if is_relief(before, WhatIf(partner.grid, trouble)) { found.push(partner.id) }
+      if is_relief(grid, trouble, before, WhatIf(partner.grid, trouble)) { found.push(partner.id) }
     }
   }
 
@@ -128,8 +131,21 @@ fn WhatIf.new(take grid: Grid, trouble: Trouble) -> WhatIf {
   WhatIf { strain: strain(grid, trouble), grid }
 }
 
-fn is_relief(before: WhatIf, after: WhatIf) -> Bool {
+// `actual` is the grid as it really stood.
+fn is_relief(actual: Grid, trouble: Trouble, before: WhatIf, after: WhatIf) -> Bool {
   before.strain - after.strain >= min(least_relief, before.strain)
+    and is_felt(actual, trouble, before.grid, after.grid)
+}
+
+// Rounding can move a flow by a few kilowatts.
+const least_drop = 10
+
+// In a shortage a line may carry all that's made however much is wanted. Its strain then changes
+// with the demand, but its flow doesn't, and only that can trip it.
+fn is_felt(actual: Grid, trouble: Trouble, before: Grid, after: Grid) -> Bool {
+  :overload(line) = trouble else return true
+  strain(actual, :shortage(line.from)) == 0
+    or before.flow(line).abs() - after.flow(line).abs() >= least_drop
 }
 
 // The ways in which the events so far might have been undone, with the least strain first.

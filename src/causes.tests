@@ -230,6 +230,30 @@ test "a line behind a running diesel isn't blamed for the towns that lost that d
   expect story(night, :highfield) == "open f, tree d, cold, trip l, dark highfield"
 }
 
+// The events that are blamed for that line's first trip, without their own causes.
+fn trip_causes(night: Night, line: Line) -> Text {
+  entries = night.journal.entries
+  trip = entries.first_where(entry => entry.event is :line_tripped(lost, _, _) and lost == line)
+    else return "no trip"
+  trip.causes.map(id => brief(entries[id].event)).join(", ")
+}
+
+test "a deeper shortage isn't blamed for a trip if the line already carried all that was made" {
+  night =
+    walked_away(5103, [:switch_line(:h), :switch_town(:highfield), :switch_diesel(:north_diesel)])
+  expect events(night).has(:plant_stopped(:north_diesel, :no_fuel, 6000))
+  expect trip_causes(night, :e) == "open h, tree a, cold"
+}
+
+test "a rise in demand is blamed for a trip if there was power enough to meet it" {
+  night = walked_away(1749, [
+    :switch_town(:northwick),
+    :switch_town(:sandend),
+    :switch_diesel(:north_diesel),
+  ])
+  expect trip_causes(night, :j).ends_with("early")
+}
+
 // Steam is ordered far down, and Old Town is cut off to make up for it. In that tick, steam is
 // ordered all the way back, and Northwick is cut off too.
 fn steam_restored_at(tick: Int) -> Night {
