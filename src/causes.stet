@@ -80,20 +80,26 @@ data Finding { id: EntryId, grid: Grid }
 // The events without any one of which most of the trouble would be gone, as when two trees cut off
 // a town between them. Later events that made no difference are undone along the way, since one of
 // them may hide an earlier one: reclosing a line brings nothing if the generator behind it stopped.
-fn needed(history: Journal, suspects: [Suspect], grid: Grid, trouble: Trouble) -> List<Finding> {
+//
+// But what the story has already `told` stays as it happened. Undoing the split that made the steam
+// plant race, but not its trip, would blame the generators that were lost on the far side.
+fn needed(
+  history: Journal,
+  suspects: [Suspect],
+  grid: Grid,
+  trouble: Trouble,
+  take told: Set<EntryId> = Set(),
+) -> List<Finding> {
   actual = strain(grid, trouble)
-  var found = List<Finding>(), rewind = Rewind(grid, trouble), told = Set<EntryId>()
+  var found = List<Finding>(), rewind = Rewind(grid, trouble)
   for (id, event) in suspects {
     (alone, further) = (WhatIf(undone(grid, event), trouble), rewind.without(event))
     decisive = [alone, further.best()].first_where(
-      what_if => what_if.strain * 2 < actual and is_felt(grid, trouble, grid, what_if.grid)
+      what_if => what_if.strain * 2 < actual and is_felt(trouble, grid, what_if.grid)
     )
     if decisive is some(eased) {
       found.push(Finding { id, grid: eased.grid })
-
-      // What led to a cause stays as it happened. Undoing the split that made the steam plant race,
-      // but not its trip, would blame the generators that were lost on the far side.
-      if trouble is not :split(_) { told.extend(history.chain(id)) }
+      told.extend(history.chain(id))
     } else if further.best().strain == actual and not told.has(id) {
       rewind = further
     }
@@ -110,14 +116,24 @@ fn added_up(history: Journal, suspects: [Suspect], grid: Grid, trouble: Trouble)
     before = rewind.best()
     if before.strain == 0 { break }
     rewind = rewind.without(event)
-    if not is_relief(grid, trouble, before, rewind.best()) { continue }
+    after = rewind.best()
+    if not is_relief(before, after) { continue }
+    if not is_felt(trouble, before.grid, after.grid)
+        and not is_felt(trouble, grid, undone(grid, event)) {
+      continue
+    }
+
     found.push(id)
 
     // The line that finished a split isn't blamed without those that began it, unless the trouble
     // is just as bad with one of those closed.
     line = event.lost_line() else continue
-    for partner in needed(history, suspects[at + 1..], before.grid, :split(line)) {
-      if is_relief(grid, trouble, before, WhatIf(partner.grid, trouble)) { found.push(partner.id) }
+    told = Set.of(history.chain(id))
+    for partner in needed(history, suspects[at + 1..], before.grid, :split(line), told) {
+      if is_relief(before, WhatIf(partner.grid, trouble))
+          and is_felt(trouble, before.grid, partner.grid) {
+        found.push(partner.id)
+      }
     }
   }
 
@@ -131,21 +147,31 @@ fn WhatIf.new(take grid: Grid, trouble: Trouble) -> WhatIf {
   WhatIf { strain: strain(grid, trouble), grid }
 }
 
-// `actual` is the grid as it really stood.
-fn is_relief(actual: Grid, trouble: Trouble, before: WhatIf, after: WhatIf) -> Bool {
+fn is_relief(before: WhatIf, after: WhatIf) -> Bool {
   before.strain - after.strain >= min(least_relief, before.strain)
-    and is_felt(actual, trouble, before.grid, after.grid)
 }
 
-// Rounding can move a flow by a few kilowatts.
-const least_drop = 10
+// A millihertz either way can move a flow by nearly this many kilowatts.
+const least_drop = 40
 
-// In a shortage a line may carry all that's made however much is wanted. Its strain then changes
-// with the demand, but its flow doesn't, and only that can trip it.
-fn is_felt(actual: Grid, trouble: Trouble, before: Grid, after: Grid) -> Bool {
+// Only its flow can trip a line, and that may stay the same while its strain falls. In a shortage
+// it may carry all that's made, however much is wanted. And less demand may only spill more wind.
+fn is_felt(trouble: Trouble, before: Grid, after: Grid) -> Bool {
   :overload(line) = trouble else return true
-  strain(actual, :shortage(line.from)) == 0
-    or before.flow(line).abs() - after.flow(line).abs() >= least_drop
+  settled_flow(before, line) - settled_flow(after, line) >= least_drop
+}
+
+// What a line carries once the generators of its piece have answered the demand as best they can.
+fn settled_flow(grid: Grid, line: Line) -> Int {
+  piece = grid.piece_at(line.from)
+  var low = frequency.too_low, high = frequency.too_high
+  while high - low > 1 {
+    middle = (low + high) / 2
+    balance = at_frequency(grid, middle).balance(piece)
+    if balance.supply > balance.demand { low = middle } else { high = middle }
+  }
+
+  at_frequency(grid, high).flow(line).abs()
 }
 
 // The ways in which the events so far might have been undone, with the least strain first.

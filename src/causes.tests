@@ -1,7 +1,7 @@
 import random
 import ./island { Town }
 import ./night { Night, Order }
-import ./scenes { events, night_with, run_until, switching, tree, walked_away }
+import ./scenes { all_orders, events, night_with, run_until, switching, tree, walked_away }
 import ./storm { Storm, StormNumber }
 
 // The chain behind that town's last blackout, in a few words for each event.
@@ -254,6 +254,23 @@ test "a rise in demand is blamed for a trip if there was power enough to meet it
   expect trip_causes(night, :j).ends_with("early")
 }
 
+test "a rise in demand isn't blamed for a trip if it only took up wind that was being spilled" {
+  var night = Night(Storm(7169))
+  obey_at(edit night, 0, [:switch_town(:sandend)])
+  obey_at(edit night, 33, [:switch_town(:harbor)])
+  run_until(edit night, 160)
+  expect trip_causes(night, :l) == "dark harbor, branch f, branch c"
+}
+
+test "lines behind the tree that made another trip aren't blamed as a part of its split" {
+  var night = Night(Storm(1704))
+  obey_at(edit night, 0, [:switch_town(:hospital), :more_steam, :more_steam, :more_steam])
+  obey_at(edit night, 75, [:switch_diesel(:south_diesel)])
+  run_until(edit night, 190)
+  expect story(night, :harbor) == "tree i, branch l, tree h, dark harbor"
+  expect story(night, :old_town) == "cold, wind gusts, tree h, trip e, collapse, dark old_town"
+}
+
 // Steam is ordered far down, and Old Town is cut off to make up for it. In that tick, steam is
 // ordered all the way back, and Northwick is cut off too.
 fn steam_restored_at(tick: Int) -> Night {
@@ -352,8 +369,7 @@ test "every failure has a cause, in whichever tick its cause is mended" {
 
 // The night as it stood each time that towns had just been stranded, under orders given at random.
 fn strandings(number: StormNumber) -> List<Night> {
-  var orders = switching(Line.all) + Town.all.map(town => Order.switch_town(town))
-  orders += [:more_steam, :less_steam, :switch_diesel(:north_diesel), :switch_diesel(:south_diesel)]
+  orders = all_orders()
   var night = Night(Storm(number)), rng = random.new(number), moments = List<Night>()
   while not night.is_over() {
     known = night.journal.entries.size

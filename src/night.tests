@@ -172,3 +172,24 @@ test "a failure lists what would have helped, and nothing that wouldn't" {
   expect first_remedies(night_with([tree(1, :g), tree(70, :m)]))
     == [:reclose(:g), :start(:south_diesel)]
 }
+
+// These three let a replay leave out what no key can prevent.
+
+pub fn set_rating(edit night: Night, line: Line, rating: relay.Rating) {
+  night.circuits[Int(line)].relay = Relay(rating)
+}
+
+pub fn refuel(edit night: Night) {
+  for plant, edit diesel in night.diesels {
+    if diesel.state is not :running or diesel.fuel_percent() > 1 { continue }
+    diesel = Diesel(plant.capacity)
+    diesel.start()
+    while diesel.offer() is none { diesel.advance(0) }
+  }
+}
+
+pub fn limit_demand(edit night: Night, highest: Demand) {
+  if night.demand.percent <= highest.percent { return }
+  night.demand = highest
+  night.settle()
+}
