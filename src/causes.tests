@@ -440,3 +440,18 @@ test "any advice for a stranded town, if it's taken, gives that town a generator
     }
   }
 }
+
+test "a stranding names every lost line that would have brought a generator by itself" (
+  number: StormNumber,
+) {
+  for night in strandings(number) {
+    (town, stranding) = just_stranded(night)[0]
+    for line in Line.all {
+      var mended = copy night.grid
+      mended.closed[Int(line)] = true
+      if not mended.is_live(town.site) { continue }
+      loss = night.journal.entries.find_last_where(entry => entry.event.lost_line() == line)
+      expect loss is some(id) and stranding.causes.has(id)
+    }
+  }
+}
