@@ -214,6 +214,11 @@ const lag_ticks = minutes(15)
 fn is_suspect(entry: Entry, later: [Entry], trouble: Trouble, since: Int) -> Bool {
   if is_return_to_normal(entry.event) and entry.tick < since - lag_ticks { return false }
 
+  // Undoing an earlier loss of a line would seem to mend the later one.
+  if entry.event.lost_line() is some(line) and later.any(other => other.event.lost_line() == line) {
+    return false
+  }
+
   // A relit boiler is a generator, however low it burns.
   if trouble is :no_generator(_) and entry.event is :plant_stopped(:steam, _, _) {
     return not later.any(other => other.event is :plant_started(:steam))

@@ -271,6 +271,17 @@ test "lines behind the tree that made another trip aren't blamed as a part of it
   expect story(night, :old_town) == "cold, wind gusts, tree h, trip e, collapse, dark old_town"
 }
 
+test "an outage that was mended during the trouble isn't blamed for the line's next one" {
+  var night = Night(Storm(14))
+  obey_at(edit night, 0, [:more_steam, :switch_town(:northwick)])
+  obey_at(edit night, 78, [:switch_diesel(:south_diesel)])
+  obey_at(edit night, 90, [:switch_line(:f)])
+  run_until(edit night, 200)
+  expect events(night).has(:branch_hit(:f))
+  expect story(night, :harbor).contains("tree f, branch b, trip l, steam overspeed")
+  expect not story(night, :harbor).contains("branch f")
+}
+
 // Steam is ordered far down, and Old Town is cut off to make up for it. In that tick, steam is
 // ordered all the way back, and Northwick is cut off too.
 fn steam_restored_at(tick: Int) -> Night {
