@@ -24,7 +24,7 @@ test "when one path is lost, the other takes it all" {
 }
 
 // A slow model: spreads out from a site, one line at a time.
-fn reachable(closed: Closed, start: Site) -> List<Site> {
+pub fn reachable(closed: Closed, start: Site) -> List<Site> {
   var found: List<Site> = [start]
   for _ in Site.all {
     for line in Line.all {

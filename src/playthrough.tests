@@ -9,7 +9,7 @@ const diesels: List<DieselPlant> = [:south_diesel, :north_diesel]
 const least_missed_first: List<Town> = [:harbor, :sandend, :northwick, :highfield, :old_town]
 
 // One key, chosen from what's on the screen.
-fn next_order(night: Night) -> Order? {
+pub fn next_order(night: Night) -> Order? {
   grid = night.grid
   if Line.all.first_where(line => night.line_state(line) is :open) is some(line) {
     return :switch_line(line)

@@ -1,0 +1,153 @@
+// Watches whole nights from outside, and checks each tick against the rules in NOTES.md. What it
+// expects is worked out from the equipment, and not from the night's own Grid.
+import random
+import ./frequency { governed_output }
+import ./island { Line, Plant, Site, Town, line_count }
+import ./journal { Event }
+import ./network { Closed, reachable }
+import ./night { Night, Order }
+import ./playthrough
+import ./scenes { some_order }
+import ./storm { Storm, StormNumber }
+
+// One tick or one order. `order` is none for a tick.
+data Step { before: Night, order: Order?, after: Night }
+
+fn Step.events(self) -> List<Event> {
+  @after.journal.entries[@before.journal.entries.size..].map(entry => entry.event)
+}
+
+// Plays that storm by rules of thumb, with slips and long absences. An island that's left to random
+// keys soon goes dark, but this one splits with power on both sides, and comes back after a
+// collapse.
+fn watch(number: StormNumber, check: fn(Step)) {
+  var night = Night(Storm(number)), rng = random.new(number), is_at_desk = true
+  while not night.is_over() {
+    if rng.below(150) == 0 { is_at_desk = not is_at_desk }
+    order: Order? = if rng.below(40) == 0 {
+      some_order(edit rng)
+    } else if is_at_desk and rng.below(3) == 0 {
+      playthrough.next_order(night)
+    } else {
+      none
+    }
+
+    before = copy night
+    if order is some(given) {
+      night.obey(given) catch _ {}
+    } else {
+      night.advance()
+    }
+
+    check(Step { before, order, after: night })
+  }
+}
+
+fn closed_lines(night: Night) -> Closed {
+  var closed = [false; line_count]
+  for line in Line.all { closed[Int(line)] = night.line_state(line) is :closed }
+  closed
+}
+
+fn pieces(closed: Closed) -> List<List<Site>> {
+  var found = List<List<Site>>()
+  for site in Site.all {
+    if not found.any(piece => piece.has(site)) { found.push(reachable(closed, site)) }
+  }
+
+  found
+}
+
+fn frequency_at(night: Night, site: Site) -> Int? { night.grid.frequencies[Int(site)] }
+
+fn offer(night: Night, plant: Plant) -> Int? {
+  match plant {
+    :steam => try night.steam.offer()
+    :wind => try night.wind.offer
+    :north_diesel | :south_diesel => try night.diesel(plant).offer()
+  }
+}
+
+fn running(night: Night, sites: [Site]) -> List<Plant> {
+  Plant.all.filter(plant => sites.has(plant.site) and offer(night, plant) is not none)
+}
+
+fn supply(night: Night, sites: [Site]) -> Int {
+  running(night, sites).sum(plant => {
+    now = frequency_at(night, plant.site) else panic("a running generator has no frequency")
+    Int(governed_output(plant, offer(night, plant) else 0, now))
+  })
+}
+
+fn demand(night: Night, sites: [Site]) -> Int {
+  Town.all
+    .filter(town => sites.has(town.site) and night.is_lit(town))
+    .sum(town => town.demand * night.demand.percent / 100)
+}
+
+// Returns which way each live piece went, as -1, 0 or 1.
+fn check_swing(step: Step) -> List<Int> {
+  // A trip comes first in its tick, so the frequencies move in the pieces that it leaves.
+  var closed = closed_lines(step.before), directions = List<Int>()
+  for event in step.events() {
+    if event is :line_tripped(line, _, _) { closed[Int(line)] = false }
+  }
+
+  for piece in pieces(closed) {
+    direction = (supply(step.before, piece) - demand(step.before, piece)).sign()
+    for site in piece {
+      // A site that has lost all its generators has no frequency, or starts afresh with a new one.
+      was_running = running(step.before, reachable(closed_lines(step.after), site))
+      if was_running.all(plant => offer(step.after, plant) is none) { continue }
+
+      (some(was), some(now)) = (frequency_at(step.before, site), frequency_at(step.after, site))
+        else panic("a live site has no frequency")
+      expect (now - was).sign() == direction
+      _ = directions.push_unique(direction)
+    }
+  }
+
+  directions
+}
+
+test "each piece's frequency follows that piece's own supply and demand" (number: StormNumber) {
+  watch(number, step => if step.order is none { _ = check_swing(step) })
+}
+
+test "the nights that are watched have one piece sinking while another rises" {
+  var ticks = 0
+  for number in 1..=4 {
+    watch(number, step => if step.order is none {
+      directions = check_swing(step)
+      if directions.has(-1) and directions.has(1) { ticks += 1 }
+    })
+  }
+
+  expect ticks > 100
+}
+
+test "no order moves a frequency, except that joined pieces take their average" (
+  number: StormNumber,
+) {
+  watch(number, step => if step.order is not none {
+    for piece in pieces(closed_lines(step.after)) {
+      if running(step.after, piece).is_empty() { continue }
+      earlier = piece.filter_map(site => frequency_at(step.before, site))
+      expect piece.all(site => frequency_at(step.after, site) == earlier.sum() / earlier.size)
+    }
+  })
+}
+
+test "a piece has one frequency if it has a generator, and otherwise no frequency and no light" (
+  number: StormNumber,
+) {
+  watch(
+    number,
+    step => for piece in pieces(closed_lines(step.after)) {
+      now = frequency_at(step.after, piece[0])
+      expect piece.all(site => frequency_at(step.after, site) == now)
+      expect (now is none) == running(step.after, piece).is_empty()
+      expect now is not none or demand(step.after, piece) == 0
+    },
+  )
+}
