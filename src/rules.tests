@@ -4,7 +4,7 @@ import random
 import ./frequency { governed_output }
 import ./island { Line, Plant, Site, Town, line_count }
 import ./journal { Event }
-import ./network { Closed, reachable }
+import ./network { Closed, Flows, reachable }
 import ./night { Night, Order }
 import ./playthrough
 import ./scenes { some_order }
@@ -150,4 +150,40 @@ test "a piece has one frequency if it has a generator, and otherwise no frequenc
       expect now is not none or demand(step.after, piece) == 0
     },
   )
+}
+
+// The power that leaves that site along its lines.
+fn outflow(flows: Flows, site: Site) -> Int {
+  Line.all.sum(line => {
+    if line.from == site {
+      flows[Int(line)]
+    } else if line.to == site {
+      -flows[Int(line)]
+    } else {
+      0
+    }
+  })
+}
+
+test "each town gets its share of its own piece's power, and each generator gives its share" (
+  number: StormNumber,
+) {
+  watch(number, step => {
+    (night, flows) = (step.after, step.after.grid.flows())
+    for line in Line.all {
+      expect night.line_state(line) is :closed or flows[Int(line)] == 0
+    }
+
+    for piece in pieces(closed_lines(night)) {
+      (made, wanted) = (supply(night, piece), demand(night, piece))
+      delivered = min(made, wanted)
+      for site in piece {
+        given = supply(night, [site]) * delivered / max(made, 1)
+        taken = demand(night, [site]) * delivered / max(wanted, 1)
+
+        // Rounding moves a share by up to 1 kW, and each of up to four lines by half of that.
+        expect (outflow(flows, site) - (given - taken)).abs() <= 3
+      }
+    }
+  })
 }
