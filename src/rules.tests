@@ -187,3 +187,63 @@ test "each town gets its share of its own piece's power, and each generator give
     }
   })
 }
+
+fn is_weather(event: Event) -> Bool {
+  event is :tree_fell(_, _) | :branch_hit(_) | :tree_cleared(_) | :plant_stopped(_, :gusts, _)
+}
+
+// What the storm has to do in this tick. A branch does nothing to a line that's already out, and
+// nor do gusts to a wind farm that has stopped.
+fn due_weather(weather: Storm, step: Step) -> List<Event> {
+  (tick, events) = (step.after.tick, step.events())
+  var due = List<Event>()
+  for strike in weather.strikes {
+    was_closed = step.before.line_state(strike.line) is :closed
+      and not events.any(event => event is :line_tripped(line, _, _) and line == strike.line)
+    match strike.debris {
+      :tree(_) if strike.tick == tick => due.push(:tree_fell(strike.line, was_closed))
+      :tree(cleared_at) if cleared_at == tick => due.push(:tree_cleared(strike.line))
+      :branch if strike.tick == tick and was_closed => due.push(:branch_hit(strike.line))
+      else => {}
+    }
+  }
+
+  if is_gusty(weather, tick)
+      and step.before.wind.offer is some(lost)
+      and not events.any(event => event is :plant_stopped(:wind, :collapse, _)) {
+    due.push(:plant_stopped(:wind, :gusts, lost))
+  }
+
+  due
+}
+
+fn is_gusty(weather: Storm, tick: Int) -> Bool {
+  weather.squalls.any(squall => squall.start <= tick < squall.end)
+}
+
+test "trees, branches and gusts come when the storm says, whatever the dispatcher does" (
+  number: StormNumber,
+) {
+  weather = Storm(number)
+  watch(number, step => {
+    (night, came) = (step.after, step.events().filter(is_weather))
+    due = if step.order is none { due_weather(weather, step) } else { [] }
+    expect came.size == due.size and due.all(event => came.has(event))
+
+    // They take effect too, and no order can put that off or end it early.
+    for event in came {
+      if event is :branch_hit(line) { expect night.line_state(line) is :open }
+    }
+
+    for line in Line.all {
+      is_down = weather.strikes.any(
+        strike => strike.line == line
+          and strike.debris is :tree(cleared_at)
+          and strike.tick <= night.tick < cleared_at
+      )
+      expect (night.line_state(line) is :under_tree(_)) == is_down
+    }
+
+    expect not is_gusty(weather, night.tick) or night.wind.offer is none
+  })
+}
