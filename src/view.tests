@@ -157,3 +157,44 @@ test "any keys can be pressed, on a screen of any size" (
   game.session.resize((Int(size.0), Int(size.1)))
   game.press(" ")
 }
+
+// Whether the map has a countdown below that line's label.
+fn shows_countdown(screen: Text, line: Line) -> Bool {
+  rows = screen.lines().map(row => row.char_list())
+  for at, row in rows[..rows.size - 1] {
+    for column in 4..row.size - 1 {
+      if "{row[column]}" != line.letter() or row[column + 1] is not '←' | '→' | '↑' | '↓' {
+        continue
+      }
+
+      below = rows[at + 1].first_items(column + 6).last_items(10)
+      if below.map(glyph => "{glyph}").join("").contains("trip ") { return true }
+    }
+  }
+
+  false
+}
+
+// This counts real time on the smallest screen, for a player who skips ahead at every chance.
+test "a line that trips has had its countdown on the screen for 12 seconds" {
+  (number, keys) =
+    each((7, "e"), (7, "fd"), (1645, "5fn"), (3878, "3++"), (5103, "h3n"), (9110, "+s"))
+  var game = Sitting(number), shown = List.filled(Line.all.size, 0s), trips = 0
+  game.press(" " + keys)
+  while game.app.screen is :map and Town.all.any(town => game.app.night.is_lit(town)) {
+    if not game.app.is_skipping { game.press("\t") }
+    (screen, known) = (game.screen(), game.app.night.journal.entries.size)
+    for at, line in Line.all {
+      shown[at] = if shows_countdown(screen, line) { shown[at] + tick_period } else { 0s }
+    }
+
+    game.wait(tick_period)
+    for entry in game.app.night.journal.entries[known..] {
+      :line_tripped(line, _, _) = entry.event else continue
+      expect shown[Int(line)] >= 12s
+      trips += 1
+    }
+  }
+
+  expect trips > 0
+}
