@@ -1,5 +1,6 @@
-import ./scenes { night_with, run_until, switching, tree, walked_away }
-import ./storm { Storm }
+import random
+import ./scenes { night_with, run_until, some_order, switching, tree, walked_away }
+import ./storm { Storm, StormNumber }
 
 fn page_text(night: Night) -> Text {
   rows(night, none).map(row => row.map(part => part.text).join("")).join("\n")
@@ -148,4 +149,107 @@ test "a cut is still offered under a collapse, and lines that only shed a town a
                or cutting off Old Town
       01:10  Northwick, Old Town, Highfield, Harbor, Sandend went dark
     """)
+}
+
+// A night of orders at random, with the ticks that each town was seen to spend in the dark, or none
+// if it was never seen dark, even within a pause.
+fn watched_night(number: StormNumber) -> (Night, List<Int?>) {
+  var night = Night(Storm(number)), rng = random.new(number)
+  var seen: List<Int?> = [none; island.town_count]
+  while not night.is_over() {
+    is_tick = rng.below(if night.tick < 8 { 3 } else { 40 }) > 0
+    for at, town in Town.all {
+      if is_tick and seen[at] is some(ticks) and not night.is_lit(town) { seen[at] = ticks + 1 }
+    }
+
+    if is_tick {
+      night.advance()
+    } else {
+      night.obey(some_order(edit rng)) catch _ {}
+    }
+
+    for at, town in Town.all {
+      if not night.is_lit(town) and seen[at] is none { seen[at] = 0 }
+    }
+  }
+
+  (night, seen)
+}
+
+// Written out again, so as not to share a slip with `span_text`.
+fn expected_span(ticks: Int) -> Text {
+  (hours, rest) = ((ticks + 3) / 240, (ticks + 3) % 240 / 4)
+  if ticks == 0 {
+    "a moment"
+  } else if hours == 0 {
+    "{rest} min"
+  } else {
+    "{hours} h {rest.zero_pad(2)} min"
+  }
+}
+
+test "the page prints the times in the dark that the player saw" (number: StormNumber) {
+  (night, seen) = watched_night(number)
+  text = page_text(night)
+  for at, town in Town.all {
+    row = text.lines().first_where(line => line.starts_with(town.title))
+      else panic("a town has no row")
+    expect row.contains("  {seen[at].map(expected_span) else "never"}  ")
+  }
+
+  hospital = seen[Int(Town.hospital)]
+  expect text.contains("The hospital stayed lit.") == (hospital is none)
+  if hospital is some(ticks) {
+    expect text.contains("The hospital was dark for {expected_span(ticks)}.")
+  }
+}
+
+// A story's lines, without its advice, which is given only the first time that an event is told.
+fn told_events(story: Text) -> List<Text> {
+  var told = List<Text>(), is_advice = false
+  for line in story.lines() {
+    if line.trim().starts_with("↳") { is_advice = true }
+    if line.starts_with("  0") {
+      told.push(line.trim())
+      is_advice = false
+    } else if not is_advice and edit told.last() is some(last) {
+      last += " {line.trim()}"
+    }
+  }
+
+  told.map(line => line.replace("  ", " "))
+}
+
+test "every blackout has a story on the page, with the events of its chain and no others" (
+  number: StormNumber,
+) {
+  night = watched_night(number).0
+  entries = night.journal.entries
+  page = page_text(night).cut_text("Why the lights went out").1 else ""
+  printed = page.trim().split_text("\n\n").map(told_events)
+  for id, entry in entries {
+    :went_dark(town, _, _) = entry.event else continue
+    causes = night.journal.chain(id).filter(cause => cause != id).map(cause => entries[cause])
+
+    // Presses of a steam key are joined up, which other tests check.
+    var expected = List<Text>()
+    for cause in causes {
+      if cause.event is :steam_ordered(_, _) { continue }
+      _ = expected.push_unique("{clock_text(cause.tick)} {wording.event_text(cause.event)}")
+    }
+
+    expect printed.any(story => {
+      (earlier, ending) = (story[..story.size - 1], story[story.size - 1])
+      var others = List<Text>()
+      for line in earlier {
+        if not line.contains("You ordered steam") { _ = others.push_unique(line) }
+      }
+
+      ending.starts_with(clock_text(entry.tick))
+        and ending.contains(town.title)
+        and others == expected
+        and earlier.any(line => line.contains("You ordered steam"))
+          == causes.any(cause => cause.event is :steam_ordered(_, _))
+    })
+  }
 }
