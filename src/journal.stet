@@ -42,6 +42,10 @@ pub type Remedy = reclose(Line) | start(Plant) | more_steam | less_steam | cut_o
 
 pub data Entry { tick: Int, event: Event, causes: List<EntryId> = [], remedies: List<Remedy> = [] }
 
+pub spec fn darkens(entry: Entry, town: Town) -> Bool {
+  entry.event is :went_dark(dark, _, _) and dark == town
+}
+
 pub type Journal { pub readonly entries: List<Entry> = [] }
   // Every cause is something that really happened, and before its effect.
   claim every id, entry in @entries {

@@ -6,7 +6,7 @@ import ./frequency
 import ./generators { Diesel, Steam, WindFarm, steam_minimum, steam_step }
 import ./grid { Grid, Trend, towns_in }
 import ./island { Demand, DieselPlant, Line, Plant, Site, Town, site_count, town_count }
-import ./journal { DarkReason, Entry, EntryId, Event, Journal, Remedy, StopReason }
+import ./journal { DarkReason, Entry, EntryId, Event, Journal, Remedy, StopReason, darkens }
 import ./network { Piece }
 import ./relay { Relay }
 import ./storm { Storm, cut_out_speed }
@@ -36,6 +36,18 @@ pub type Night {
   // `settle` keeps this in step with the equipment above.
   pub readonly grid: Grid = Grid {},
   pub readonly journal: Journal,
+}
+  // Nothing that happens in the night changes the storm.
+  claim every method except [diesel] { identical(@storm, old @storm) }
+
+  // No town goes dark without the journal saying so, and the journal forgets nothing.
+  claim every method except [diesel] { continues(@journal.entries, old @journal.entries) }
+  claim every town: Town {
+    @lit[Int(town)] or @journal.entries.any(entry => darkens(entry, town))
+  }
+
+spec fn continues(entries: [Entry], earlier: [Entry]) -> Bool {
+  earlier.size <= entries.size and every id, entry in earlier { entries[id] == entry }
 }
 
 pub fn Night.new(take weather: Storm) -> Night {

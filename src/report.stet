@@ -1,6 +1,6 @@
 // The facts of the dawn report, which all come from the journal.
 import ./island { Town }
-import ./journal { DarkReason, Entry, EntryId }
+import ./journal { DarkReason, Entry, EntryId, darkens }
 import ./units { dawn }
 
 // `entry` is the one in which the town went dark. `end` is none if it was still dark at dawn.
@@ -10,8 +10,24 @@ pub fn Blackout.ticks(self) -> Int { (@end else dawn) - @start }
 
 pub data Report { blackouts: List<Blackout> }
 
-spec fn darkens(entry: Entry, town: Town) -> Bool {
-  entry.event is :went_dark(dark, _, _) and dark == town
+spec fn is_recorded(blackout: Blackout, entries: [Entry]) -> Bool {
+  blackout.entry < entries.size
+    and darkens(entries[blackout.entry], blackout.town)
+    and blackout.start == entries[blackout.entry].tick
+    and match blackout.end {
+      none => stays_dark(blackout, entries, entries.size)
+      some(end) => any id in blackout.entry..entries.size {
+        entries[id].event == :reconnected(blackout.town)
+          and entries[id].tick == end
+          and stays_dark(blackout, entries, id)
+      }
+    }
+}
+
+spec fn stays_dark(blackout: Blackout, entries: [Entry], until: Int) -> Bool {
+  every id, entry in entries {
+    if blackout.entry <= id < until { entry.event != :reconnected(blackout.town) }
+  }
 }
 
 pub fn Report.new(entries: [Entry]) -> Report {
@@ -20,8 +36,23 @@ pub fn Report.new(entries: [Entry]) -> Report {
     result.stayed_lit(town) == not entries.any(entry => darkens(entry, town))
   }
 
+  // A blackout lasts from its entry until that town is next reconnected.
+  claim every blackout in result.blackouts { is_recorded(blackout, entries) }
+
+  // None is left out, or counted twice.
+  claim every id, entry in entries {
+    if entry.event is :went_dark(_, _, _) {
+      result.blackouts.count(blackout => blackout.entry == id) == 1
+    }
+  }
+
   var blackouts = List<Blackout>()
   for id, entry in entries {
+    invariant every at in 0..entries.size {
+      blackouts.count(blackout => blackout.entry == at)
+        == if at < id and entries[at].event is :went_dark(_, _, _) { 1 } else { 0 }
+    }
+
     :went_dark(town, reason, _) = entry.event else continue
     end = entries[id..].first_where(later => later.event == :reconnected(town))?.tick
     blackouts.push(Blackout { town, reason, entry: id, start: entry.tick, end })
@@ -53,6 +84,8 @@ pub data Score { kept_hospital: Bool, lit_share: Int }
 pub Score is Ordered
 
 pub fn Report.score(self) -> Score {
+  claim result.kept_hospital == @stayed_lit(:hospital)
+
   whole = Town.all.sum(town => town.people * dawn)
   dark = Town.all.sum(town => town.people * @dark_ticks(town))
   Score { kept_hospital: @stayed_lit(:hospital), lit_share: (whole - dark) * 1000 / whole }
