@@ -55,6 +55,12 @@ pub fn Grid.output(self, plant: Plant) -> Kilowatts {
 }
 
 pub fn Grid.balance(self, piece: Piece) -> Balance {
+  // It has all of that piece's generators and towns, and no others.
+  claim result.supply
+    == Plant.all.sum(plant => if piece.has(plant.site) { Int(@output(plant)) } else { 0 })
+  claim result.demand
+    == Town.all.sum(town => if piece.has(town.site) { Int(@demands[Int(town)]) } else { 0 })
+
   Balance {
     supply: @running_in(piece).sum(plant => Int(@output(plant))),
     demand: towns_in(piece).sum(town => Int(@demands[Int(town)])),
@@ -124,19 +130,47 @@ fn share_out(total: Int, weights: [Kilowatts]) -> List<Int> {
 
 // Gives each piece one frequency. Call it when lines or generators have been switched.
 pub fn Grid.synchronize(edit self) {
+  claim identical(self, Grid { ..old self, frequencies: @frequencies })
+
   for piece in @pieces() { @set_frequency(piece, @frequency(piece)) }
 }
 
 // Moves each live piece's frequency on by a tick, by that piece's own balance.
 pub fn Grid.swing(edit self) {
-  for piece in @pieces() {
-    now = @frequency(piece) else continue
-    balance = @balance(piece)
+  claim identical(self, Grid { ..old self, frequencies: @frequencies })
+
+  // All through a piece, it sinks just when that piece's demand is above that piece's supply, and
+  // rises just when it's below.
+  claim every piece in (old self).pieces() { has_swung(old self, self, piece) }
+
+  before = copy self
+  for at, piece in before.pieces() {
+    invariant identical(self, Grid { ..before, frequencies: @frequencies })
+    invariant every done in before.pieces()[..at] { has_swung(before, self, done) }
+
+    now = before.frequency(piece) else continue
+    balance = before.balance(piece)
     inertia = @running_in(piece).sum(plant => plant.inertia) + balance.demand / demand_per_inertia
     @set_frequency(piece, frequency.next(now, balance.supply, balance.demand, inertia))
   }
 }
 
+spec fn has_swung(before: Grid, after: Grid, piece: Piece) -> Bool {
+  was = before.frequency(piece) else return true
+  balance = before.balance(piece)
+  every site in piece.sites {
+    after.frequencies[Int(site)] is some(now)
+      and (now < was) == (balance.demand > balance.supply)
+      and (now > was) == (balance.supply > balance.demand)
+  }
+}
+
 fn Grid.set_frequency(edit self, piece: Piece, value: Millihertz?) {
+  claim identical(self, Grid { ..old self, frequencies: @frequencies })
+  claim every site: Site {
+    @frequencies[Int(site)]
+      == if piece.has(site) { value } else { (old self).frequencies[Int(site)] }
+  }
+
   for site in piece.sites { @frequencies[Int(site)] = value }
 }

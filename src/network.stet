@@ -18,15 +18,52 @@ pub data Piece { sites: List<Site> }
 
 pub fn Piece.has(self, site: Site) -> Bool { @sites.has(site) }
 
+pub spec fn are_apart(all: [Piece]) -> Bool {
+  every at, piece in all {
+    every other_at, other in all {
+      every site in piece.sites { at == other_at or not other.has(site) }
+    }
+  }
+}
+
 // The pieces come in the order of their first sites, so the steam plant's is always first.
 pub fn pieces(closed: Closed) -> List<Piece> {
+  // Every site is in one piece, and in no other.
+  claim every site: Site { result.any(piece => piece.has(site)) }
+  claim are_apart(result)
+
+  // No closed line runs from one piece to another.
+  claim every line: Line {
+    every piece in result {
+      not closed[Int(line)] or piece.has(line.from) == piece.has(line.to)
+    }
+  }
+
   var groups = UnionFind.new()
-  for line in Line.all {
+  for at, line in Line.all {
+    invariant every done: Line {
+      if Int(done) < at and closed[Int(done)] {
+        groups.smallest_in_set(Int(done.from)) == groups.smallest_in_set(Int(done.to))
+      }
+    }
+
     if closed[Int(line)] { _ = groups.union(Int(line.from), Int(line.to)) }
   }
 
+  spec joined = groups
   var by_root = Map<Int, Piece>()
-  for site in Site.all {
+  for at, site in Site.all {
+    invariant groups.has_same_roots(joined)
+    invariant every root, piece in by_root {
+      every member in piece.sites { joined.smallest_in_set(Int(member)) == root }
+    }
+
+    invariant every done: Site {
+      if Int(done) < at {
+        by_root.get(joined.smallest_in_set(Int(done))) is some(piece) and piece.has(done)
+      }
+    }
+
     by_root.get_or_insert(groups.find(Int(site)), Piece { sites: [] }).sites.push(site)
   }
 

@@ -4,6 +4,11 @@ part of night
 // Each was open to them, and takes at least a quarter off the trouble on a copy of the grid. The
 // best come first, but cutting off a town is the last resort.
 fn Night.remedies(self, trouble: Trouble) -> List<Remedy> {
+  // No cut is offered where there's no generator left.
+  claim if trouble is :no_generator(site) and not @grid.is_live(site) {
+    every remedy in result { remedy is not :cut_off(_) }
+  }
+
   var options = List<Remedy>()
   for line in Line.all {
     if @line_state(line) is :open { options.push(:reclose(line)) }
