@@ -113,11 +113,17 @@ fn share_out(total: Int, weights: [Kilowatts]) -> List<Int> {
   // No power is lost to rounding.
   claim result.size == weights.size and result.sum() == total
 
+  // Nobody gives more than it has, or gets more than it wants.
+  claim every at, share in result { 0 <= share <= weights[at] }
+
   whole = weights.sum()
   var shares = List<Int>(), weighed = 0, shared_out = 0
   for at, weight in weights {
     invariant shares.size == at and shares.sum() == shared_out and weighed == weights[..at].sum()
     invariant if weighed == whole { shared_out == total }
+    invariant shared_out * whole <= total * weighed
+    invariant whole == 0 or total * weighed < (shared_out + 1) * whole
+    invariant every done, share in shares { 0 <= share <= weights[done] }
 
     weighed += weight
     due = if weighed == whole { total } else { total * weighed / whole }

@@ -5,7 +5,7 @@ import ./causes { Trouble }
 import ./frequency
 import ./generators { Diesel, Steam, WindFarm, steam_minimum, steam_step }
 import ./grid { Grid, Trend, towns_in }
-import ./island { Demand, DieselPlant, Line, Plant, Site, Town, site_count, town_count }
+import ./island { Demand, DieselPlant, Line, Plant, Site, Town, line_count, site_count, town_count }
 import ./journal { DarkReason, Entry, EntryId, Event, Journal, Remedy, StopReason, darkens }
 import ./network { Piece }
 import ./relay { Relay }
@@ -37,6 +37,13 @@ pub type Night {
   pub readonly grid: Grid = Grid {},
   pub readonly journal: Journal,
 }
+  // Each line has a relay with its own rating, and nothing else trips it.
+  claim @circuits.size == line_count
+  claim every at, circuit in @circuits { circuit.relay.rating == Line.all[at].rating }
+  claim every method except [diesel, advance, protect_lines, set_line] {
+    trips_nothing(old @circuits, @circuits)
+  }
+
   // Nothing that happens in the night changes the storm.
   claim every method except [diesel] { identical(@storm, old @storm) }
 
@@ -45,6 +52,13 @@ pub type Night {
   claim every town: Town {
     @lit[Int(town)] or @journal.entries.any(entry => darkens(entry, town))
   }
+
+spec fn trips_nothing(before: [Circuit], after: [Circuit]) -> Bool {
+  after.size == before.size and every at, now in after {
+    identical(now.relay, before[at].relay)
+      and (now.state is not :cooling(_) or now.state == before[at].state)
+  }
+}
 
 spec fn continues(entries: [Entry], earlier: [Entry]) -> Bool {
   earlier.size <= entries.size and every id, entry in earlier { entries[id] == entry }
@@ -71,11 +85,16 @@ pub fn Night.line_state(self, line: Line) -> LineState { @circuits[Int(line)].st
 
 // The ticks until that line trips, or none if it isn't overloaded.
 pub fn Night.warning(self, line: Line) -> Int? {
+  claim (result is not none) == (@grid.flow(line).abs() > line.rating)
+
   @circuits[Int(line)].relay.ticks_left(@grid.flow(line))
 }
 
 pub fn Night.advance(edit self) {
   require not @is_over()
+
+  // Each relay is shown the flow that its own line carried, and no line trips without its warning.
+  claim every line: Line { is_protected(old self, self, line) }
 
   @tick += 1
 
@@ -89,11 +108,31 @@ pub fn Night.advance(edit self) {
   @run_generators()
 }
 
+spec fn is_protected(before: Night, after: Night, line: Line) -> Bool {
+  (was, now) = (before.circuits[Int(line)], after.circuits[Int(line)])
+  now.relay.was_shown(was.relay, before.grid.flow(line))
+    and (now.state is not :cooling(_) or now.state == was.state or now.relay.has_warned())
+}
+
 // Only the worst line trips in a tick, since losing it changes what the others carry.
 fn Night.protect_lines(edit self) {
+  claim every line: Line { is_protected(old self, self, line) }
+
   flows = @grid.flows()
   var due = List<Line>()
-  for line in Line.all {
+  for at, line in Line.all {
+    invariant every other: Line {
+      (was, now) = ((old @circuits)[Int(other)], @circuits[Int(other)])
+      now.state == was.state
+        and if Int(other) < at {
+          now.relay.was_shown(was.relay, flows[Int(other)])
+        } else {
+          identical(now.relay, was.relay)
+        }
+    }
+
+    invariant every other in due { Int(other) < at and @circuits[Int(other)].relay.has_warned() }
+
     if @circuits[Int(line)].relay.observe(flows[Int(line)]) { due.push(line) }
   }
 
@@ -216,6 +255,11 @@ fn Night.stop(edit self, plant: Plant, reason: StopReason, take why: Explanation
 }
 
 fn Night.set_line(edit self, line: Line, state: LineState) {
+  claim every at, circuit in @circuits {
+    identical(circuit.relay, (old @circuits)[at].relay)
+      and circuit.state == if at == Int(line) { state } else { (old @circuits)[at].state }
+  }
+
   @circuits[Int(line)].state = state
   @settle()
 }

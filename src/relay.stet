@@ -28,14 +28,21 @@ spec fn ends_overloaded(flows: [SignedKilowatts], rating: Int, count: Int) -> Bo
     and every at in flows.size - count..flows.size { flows[at] > rating or flows[at] < -rating }
 }
 
+// Whether this is `before` after one more flow, which was that one.
+pub spec fn Relay.was_shown(self, before: Relay, flow: Int) -> Bool {
+  @rating == before.rating and @seen == before.seen + [flow]
+}
+
+// Whether it has been overloaded in this tick, and in each of the 12 seconds before it.
+pub spec fn Relay.has_warned(self) -> Bool { ends_overloaded(@seen, @rating, 12 * 4 + 1) }
+
 pub fn Relay.new(rating: Rating) -> Relay { Relay { rating } }
 
 // Takes the flow that the line carried in this tick, and returns whether it trips.
 pub fn Relay.observe(edit self, flow: SignedKilowatts) -> Bool {
-  claim @seen == old @seen + [flow] and @rating == old @rating
+  claim @was_shown(old self, flow)
 
-  // A trip comes only from an overload in this tick, and in each of the 12 seconds before it.
-  claim if result { ends_overloaded(@seen, @rating, 12 * 4 + 1) }
+  claim if result { @has_warned() }
 
   // The warning is on exactly while the line is overloaded.
   claim @is_warning() == (flow > @rating or flow < -@rating)
@@ -56,6 +63,10 @@ pub fn Relay.is_warning(self) -> Bool { @overloaded_ticks > 0 }
 
 // How many more ticks the line lasts at that flow, or none if it can carry it for good.
 pub fn Relay.ticks_left(self, flow: SignedKilowatts) -> Int? {
+  // There's a countdown exactly while the line is overloaded, and it allows for the whole warning.
+  claim (result is not none) == (flow > @rating or flow < -@rating)
+  claim if result is some(left) { @overloaded_ticks + left > 12 * 4 }
+
   if flow.abs() <= @rating { return none }
   until_hot = (trip_heat - @heat).ceil_div(heating(flow, @rating))
   max(until_hot, warning_ticks + 1 - @overloaded_ticks)
