@@ -37,7 +37,15 @@ pub fn Grid.running_in(self, piece: Piece) -> List<Plant> {
   Plant.all.filter(plant => piece.has(plant.site) and @offers[Int(plant)] is not none)
 }
 
-pub fn Grid.is_live(self, site: Site) -> Bool { not @running_in(@piece_at(site)).is_empty() }
+pub fn Grid.is_live(self, site: Site) -> Bool {
+  claim never panics
+  claim terminates
+  claim result == any plant: Plant {
+    @piece_at(site).has(plant.site) and @offers[Int(plant)] is not none
+  }
+
+  not @running_in(@piece_at(site)).is_empty()
+}
 
 pub fn towns_in(piece: Piece) -> List<Town> { Town.all.filter(town => piece.has(town.site)) }
 
@@ -138,7 +146,19 @@ fn share_out(total: Int, weights: [Kilowatts]) -> List<Int> {
 pub fn Grid.synchronize(edit self) {
   claim identical(self, Grid { ..old self, frequencies: @frequencies })
 
-  for piece in @pieces() { @set_frequency(piece, @frequency(piece)) }
+  // A site has a frequency just if its piece has a generator.
+  claim every site: Site { (@frequencies[Int(site)] is not none) == @is_live(site) }
+
+  for at, piece in @pieces() {
+    invariant identical(self, Grid { ..old self, frequencies: @frequencies })
+    invariant every done in (old self).pieces()[..at] {
+      every site in done.sites {
+        (@frequencies[Int(site)] is none) == (old self).running_in(done).is_empty()
+      }
+    }
+
+    @set_frequency(piece, @frequency(piece))
+  }
 }
 
 // Moves each live piece's frequency on by a tick, by that piece's own balance.

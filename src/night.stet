@@ -64,7 +64,34 @@ spec fn continues(entries: [Entry], earlier: [Entry]) -> Bool {
   earlier.size <= entries.size and every id, entry in earlier { entries[id] == entry }
 }
 
+// Whether nothing has changed since `before`, except that some towns have gone dark.
+spec fn Night.only_darkened(self, before: Night) -> Bool {
+  identical(self, Night { ..before, lit: @lit, grid: @grid, journal: @journal })
+    and identical(@grid, Grid { ..before.grid, demands: @grid.demands })
+    and every town: Town {
+      (is_lit, draw) = (@is_lit(town), @grid.demands[Int(town)])
+      (is_lit == before.is_lit(town) and draw == before.grid.demands[Int(town)])
+        or (not is_lit and draw == 0)
+    }
+}
+
+// The grid is as the equipment has it.
+spec fn Night.is_in_step(self) -> Bool {
+  every line: Line { @grid.closed[Int(line)] == (@line_state(line) is :closed) }
+    and every plant: Plant { @grid.offers[Int(plant)] == @offer(plant) }
+    and every town: Town {
+      @grid.demands[Int(town)] == if @is_lit(town) { town.draw(@demand) } else { 0 }
+    }
+}
+
+// And no town is lit without a generator in its piece.
+spec fn Night.is_settled(self) -> Bool {
+  @is_in_step() and every town: Town { not @is_lit(town) or @grid.is_live(town.site) }
+}
+
 pub fn Night.new(take weather: Storm) -> Night {
+  claim result.is_settled()
+
   diesel_plants: List<DieselPlant> = [:north_diesel, :south_diesel]
   var night = Night {
     circuits: Line.all.map(line => Circuit { state: :closed, relay: Relay(line.rating) }),
@@ -92,6 +119,8 @@ pub fn Night.warning(self, line: Line) -> Int? {
 
 pub fn Night.advance(edit self) {
   require not @is_over()
+
+  claim @is_settled()
 
   // Each relay is shown the flow that its own line carried, and no line trips without its warning.
   claim every line: Line { is_protected(old self, self, line) }
@@ -213,6 +242,8 @@ fn Night.run_demand(edit self) {
 }
 
 fn Night.run_generators(edit self) {
+  claim @is_settled()
+
   speed = @storm.speed_at(@tick)
   if @wind.offer is not none and speed >= cut_out_speed { @stop(:wind, :gusts) }
 
@@ -226,6 +257,8 @@ fn Night.run_generators(edit self) {
 
   @settle()
   for plant in @diesels.keys() {
+    invariant @is_settled()
+
     if @offer(plant) is not none and not @diesel(plant).has_fuel() { @stop(plant, :no_fuel) }
   }
 }
@@ -243,6 +276,8 @@ fn Night.offer(self, plant: Plant) -> Kilowatts? {
 }
 
 fn Night.stop(edit self, plant: Plant, reason: StopReason, take why: Explanation = Explanation {}) {
+  claim @is_settled()
+
   offer = @offer(plant) else panic("only a running generator can stop")
   _ = @record(:plant_stopped(plant, reason, offer), why)
   match plant {
@@ -265,6 +300,8 @@ fn Night.set_line(edit self, line: Line, state: LineState) {
 }
 
 fn Night.darken(edit self, town: Town, reason: DarkReason, take why: Explanation = Explanation {}) {
+  claim @only_darkened(old self) and not @is_lit(town)
+
   _ = @record(:went_dark(town, reason, town.draw(@demand)), why)
   @lit[Int(town)] = false
   @grid.demands[Int(town)] = 0
@@ -273,22 +310,64 @@ fn Night.darken(edit self, town: Town, reason: DarkReason, take why: Explanation
 // Brings the grid up to date after any change, and darkens the towns that are left with no
 // generator.
 fn Night.settle(edit self) {
-  for line in Line.all { @grid.closed[Int(line)] = @line_state(line) is :closed }
-  for plant in Plant.all { @grid.offers[Int(plant)] = @offer(plant) }
-  for town in Town.all {
+  claim @is_settled()
+
+  for at, line in Line.all {
+    invariant every done: Line {
+      Int(done) >= at or @grid.closed[Int(done)] == (@line_state(done) is :closed)
+    }
+
+    @grid.closed[Int(line)] = @line_state(line) is :closed
+  }
+
+  for at, plant in Plant.all {
+    invariant every done: Plant { Int(done) >= at or @grid.offers[Int(done)] == @offer(done) }
+
+    @grid.offers[Int(plant)] = @offer(plant)
+  }
+
+  for at, town in Town.all {
+    invariant every done: Town {
+      Int(done) >= at
+        or @grid.demands[Int(done)] == if @is_lit(done) { done.draw(@demand) } else { 0 }
+    }
+
     @grid.demands[Int(town)] = if @is_lit(town) { town.draw(@demand) } else { 0 }
   }
 
+  prove @is_in_step()
   @grid.synchronize()
-  for town in Town.all {
+  prove @is_in_step()
+  spec synchronized = self
+  prove every town: Town {
+    @grid.frequencies[Int(town.site)] is none or @grid.is_live(town.site)
+  }
+
+  for at, town in Town.all {
+    invariant @only_darkened(synchronized) and @is_in_step()
+    invariant every done: Town {
+      Int(done) >= at or not @is_lit(done) or @grid.frequencies[Int(done.site)] is not none
+    }
+
     if @is_lit(town) and @grid.frequencies[Int(town.site)] is none { @strand(town.site) }
+  }
+
+  prove every town: Town { not @is_lit(town) or synchronized.grid.is_live(town.site) }
+  prove every town: Town {
+    @grid.is_live(town.site) == synchronized.grid.is_live(town.site)
   }
 }
 
 // The towns of a piece lose its last generator together, so they share one explanation.
 fn Night.strand(edit self, site: Site) {
+  claim @only_darkened(old self)
+  claim every town: Town { town.site != site or not @is_lit(town) }
+
   why = @explain(:no_generator(site), @tick)
-  for town in towns_in(@grid.piece_at(site)) {
+  towns = towns_in(@grid.piece_at(site))
+  for at, town in towns {
+    invariant @only_darkened(old self) and every done in towns[..at] { not @is_lit(done) }
+
     if @is_lit(town) { @darken(town, :stranded, why) }
   }
 }

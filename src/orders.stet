@@ -20,6 +20,8 @@ pub type Refusal =
 pub fn Night.obey(edit self, order: Order) {
   require not @is_over()
 
+  claim if (old self).is_settled() { @is_settled() }
+
   match order {
     :more_steam if @steam.state is :tripped => @steam.relight()
     :more_steam => @order_steam(steam_step)
@@ -57,6 +59,8 @@ fn Night.switch_town(edit self, town: Town) {
 
 // If a cut eases some trouble, then what caused that trouble is behind this blackout too.
 fn Night.cut_off(edit self, town: Town) {
+  claim @only_darkened(old self)
+
   eased_lines = Line.all.filter(
     line => @warning(line) is not none and @would_ease(:cut_off(town), :overload(line))
   )
