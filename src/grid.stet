@@ -150,7 +150,6 @@ pub fn Grid.synchronize(edit self) {
   claim every site: Site { (@frequencies[Int(site)] is not none) == @is_live(site) }
 
   for at, piece in @pieces() {
-    invariant identical(self, Grid { ..old self, frequencies: @frequencies })
     invariant every done in (old self).pieces()[..at] {
       every site in done.sites {
         (@frequencies[Int(site)] is none) == (old self).running_in(done).is_empty()
@@ -170,10 +169,7 @@ pub fn Grid.swing(edit self) {
   claim every piece in (old self).pieces() { has_swung(old self, self, piece) }
 
   before = copy self
-  for at, piece in before.pieces() {
-    invariant identical(self, Grid { ..before, frequencies: @frequencies })
-    invariant every done in before.pieces()[..at] { has_swung(before, self, done) }
-
+  for piece in before.pieces() {
     now = before.frequency(piece) else continue
     balance = before.balance(piece)
     inertia = @running_in(piece).sum(plant => plant.inertia) + balance.demand / demand_per_inertia

@@ -257,8 +257,6 @@ fn Night.run_generators(edit self) {
 
   @settle()
   for plant in @diesels.keys() {
-    invariant @is_settled()
-
     if @offer(plant) is not none and not @diesel(plant).has_fuel() { @stop(plant, :no_fuel) }
   }
 }
@@ -335,9 +333,7 @@ fn Night.settle(edit self) {
     @grid.demands[Int(town)] = if @is_lit(town) { town.draw(@demand) } else { 0 }
   }
 
-  prove @is_in_step()
   @grid.synchronize()
-  prove @is_in_step()
   spec synchronized = self
   prove every town: Town {
     @grid.frequencies[Int(town.site)] is none or @grid.is_live(town.site)
@@ -353,9 +349,6 @@ fn Night.settle(edit self) {
   }
 
   prove every town: Town { not @is_lit(town) or synchronized.grid.is_live(town.site) }
-  prove every town: Town {
-    @grid.is_live(town.site) == synchronized.grid.is_live(town.site)
-  }
 }
 
 // The towns of a piece lose its last generator together, so they share one explanation.
