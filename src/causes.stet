@@ -214,10 +214,8 @@ const lag_ticks = minutes(15)
 fn is_suspect(entry: Entry, later: [Entry], trouble: Trouble, since: Int) -> Bool {
   if is_return_to_normal(entry.event) and entry.tick < since - lag_ticks { return false }
 
-  // Undoing an earlier loss of a line would seem to mend the later one.
-  if entry.event.lost_line() is some(line) and later.any(other => other.event.lost_line() == line) {
-    return false
-  }
+  // Undoing the earlier of two like events would only seem to undo the later one.
+  if later.any(other => repeats(other.event, entry.event)) { return false }
 
   // A relit boiler is a generator, however low it burns.
   if trouble is :no_generator(_) and entry.event is :plant_stopped(:steam, _, _) {
@@ -232,6 +230,14 @@ fn is_return_to_normal(event: Event) -> Bool {
     | :reconnected(_)
     | :plant_started(:steam | :wind)
     | :plant_stopped(_, :ordered, _)
+}
+
+fn repeats(later: Event, earlier: Event) -> Bool {
+  match (earlier, later) {
+    (:line_closed(_) | :reconnected(_), _) => later == earlier
+    (:went_dark(a, _, _), :went_dark(b, _, _)) => a == b
+    else => earlier.lost_line() is some(line) and later.lost_line() == line
+  }
 }
 
 fn reverses(later: Event, earlier: Event) -> Bool {

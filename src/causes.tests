@@ -282,6 +282,13 @@ test "an outage that was mended during the trouble isn't blamed for the line's n
   expect not story(night, :harbor).contains("branch f")
 }
 
+test "a town that was switched again and again in an overload is blamed only for the last time" {
+  var night = night_with([tree(1, :e)])
+  for minute in 2..8 { obey_at(edit night, minute, [:switch_town(:northwick); 2]) }
+  run_until(edit night, 60)
+  expect trip_causes(night, :h) == "tree e, light northwick"
+}
+
 // Steam is ordered far down, and Old Town is cut off to make up for it. In that tick, steam is
 // ordered all the way back, and Northwick is cut off too.
 fn steam_restored_at(tick: Int) -> Night {
