@@ -19,7 +19,10 @@ None.
 - No town reconnects and no line recloses by itself. The wind farm does restart, after five minutes of wind at 80 km/h or less.
 - A town can't be reconnected while its piece has no generator running.
 - Only lost lines and lost generators are blamed for leaving a piece with no generator. A diesel there counts if it had run dry or tripped, or if I stopped it in the last 15 minutes.
-- The advice for such a piece is whatever would have left it a generator, even one too small for its towns, with the best first.
+- If a split made the steam plant race, the generators that were lost on the far side aren't blamed for stranding its towns.
+- An event is blamed for a trip only if it added to the line's flow. A deeper shortage doesn't, if the line already carried all that was made.
+- If a line or a town was switched the same way several times, only the last time is blamed.
+- The advice for a piece with no generator is whatever would have left it a generator, even one too small for its towns, with the best first.
 - Towns that go dark in different pieces, or lose their generators by different events, keep their own stories.
 - A tripped line cools for 8 minutes, and a tree takes 35 to 50 to clear. A line that a branch hit can be reclosed at once.
 - A line's countdown assumes that its flow stays the same. It shortens if the overload gets worse, but never to less than 12 seconds from its start.
