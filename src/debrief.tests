@@ -43,6 +43,12 @@ test "the hospital didn't stay lit if it was off for a moment" {
   expect page_text(night).contains("The hospital was dark for a moment.")
 }
 
+test "a moment in the dark at midnight shows in that town's timeline" {
+  var night = night_with([])
+  for _ in 0..2 { night.obey(:switch_town(:hospital)) }
+  expect page_text(night).contains("a moment   ·■■■")
+}
+
 test "a second collapse is traced through the first, whose advice isn't repeated" {
   var night = night_with([], gusts_from: 1)
   run_until(edit night, 20)
