@@ -49,6 +49,22 @@ test "a moment in the dark at midnight shows in that town's timeline" {
   expect page_text(night).contains("a moment   ·■■■")
 }
 
+test "a timeline marks every ten minutes that a blackout touched, and no others" {
+  length = each(0, 1, 40, 41)
+  for start in 0..=dawn - length {
+    facts = Report([
+      Entry { tick: start, event: :went_dark(:hospital, :stranded, 2000) },
+      Entry { tick: start + length, event: :reconnected(:hospital) },
+    ])
+
+    // Dawn itself belongs to the last cell.
+    var cells = List.filled(36, "■")
+    for tick in start..start + max(length, 1) { cells[min(tick / 40, 35)] = "·" }
+    row = town_table(facts).last() else panic("the table is empty")
+    expect row[1..].map(cell => cell.text).join("") == cells.join("")
+  }
+}
+
 test "a second collapse is traced through the first, whose advice isn't repeated" {
   var night = night_with([], gusts_from: 1)
   run_until(edit night, 20)
