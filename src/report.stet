@@ -73,9 +73,13 @@ pub fn Report.dark_ticks(self, town: Town) -> Int {
   @blackouts_of(town).sum(blackout => blackout.ticks())
 }
 
-// Whether the town was dark in any tick from `from` up to `to`.
+// Whether the town was dark in any tick from `from` up to `to`. A moment counts as its whole tick,
+// and dawn as the last one.
 pub fn Report.was_dark(self, town: Town, from: Int, to: Int) -> Bool {
-  @blackouts_of(town).any(blackout => blackout.start < to and from < (blackout.end else dawn))
+  @blackouts_of(town).any(blackout => {
+    first = min(blackout.start, dawn - 1)
+    first < to and from < first + max(blackout.ticks(), 1)
+  })
 }
 
 // `lit_share` is the thousandths of all the islanders' night that was spent with power. Any night
