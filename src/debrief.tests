@@ -91,6 +91,16 @@ test "a steam order is told whole, even if its first presses did the harm" {
   expect page_text(night).contains("00:00  You ordered steam up from 20 to 30 MW")
 }
 
+test "presses that came after a blackout aren't told as a part of its cause" {
+  var night = night_with([])
+  for _ in 0..3 { night.obey(:less_steam) }
+  run_until(edit night, 7)
+  night.obey(:switch_town(:harbor))
+  run_until(edit night, 8)
+  for _ in 0..5 { night.obey(:less_steam) }
+  expect page_text(night).contains("00:00  You ordered steam down from 20 to 14 MW")
+}
+
 // The page's stories, each with its wrapped lines joined up.
 fn story_texts(night: Night) -> List<Text> {
   text = page_text(night).cut_text("Why the lights went out").1 else return []
