@@ -1,4 +1,5 @@
 import random
+import ./night { Order }
 import ./scenes { night_with, run_until, some_order, switching, tree, walked_away }
 import ./storm { Storm, StormNumber }
 
@@ -283,5 +284,36 @@ test "every blackout has a story on the page, with the events of its chain and n
         and earlier.any(line => line.contains("You ordered steam"))
           == causes.any(cause => cause.event is :steam_ordered(_, _))
     })
+  }
+}
+
+// For half an hour, steam is ordered one way a press at a time, among other orders.
+fn night_of_slow_presses(number: StormNumber) -> Night {
+  var night = Night(Storm(number)), rng = random.new(number)
+  press: Order = if rng.below(2) == 0 { :more_steam } else { :less_steam }
+  for minute in 0..30 {
+    run_until(edit night, minute)
+    if rng.below(2) == 0 { continue }
+    night.obey(if rng.below(3) > 0 { press } else { some_order(edit rng) }) catch _ {}
+  }
+
+  run_until(edit night, 90)
+  night
+}
+
+test "a story runs forward, and a steam order in it was complete before its next line" {
+  night = night_of_slow_presses(each(1..=40))
+  page = page_text(night).cut_text("Why the lights went out").1 else ""
+  for story in page.trim().split_text("\n\n").map(told_events) {
+    for at in 1..story.size {
+      (line, time, next_time) = (story[at - 1], story[at - 1][..5], story[at][..5])
+      expect time <= next_time
+      if not line.contains("You ordered steam") { continue }
+      expect night.journal.entries.any(
+        entry => entry.event is :steam_ordered(_, to)
+          and line.ends_with(" to {to / 1000} MW")
+          and time <= clock_text(entry.tick) <= next_time
+      )
+    }
   }
 }
