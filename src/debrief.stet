@@ -118,11 +118,11 @@ fn stories(history: Journal, facts: Report) -> List<Row> {
   page
 }
 
-// Each press of a steam key is replaced by the whole order that it was a part of.
+// Each press of a steam key is replaced by the whole order that it was a part of. Any other event
+// ends an order, or presses that came after that event would be told before it.
 fn with_whole_orders(take entries: List<Entry>) -> List<Entry> {
   var presses = List<EntryId>()
   for id in 0..entries.size {
-    if entries[id].event is not :steam_ordered(_, _) { continue }
     if presses.first() is some(first)
         and wording.joined_order(entries[first], entries[id]) is some(joined) {
       presses.push(id)
