@@ -114,6 +114,25 @@ test "a cut is traced to the overload that it eased, and one that eased nothing 
   expect story(night, :hospital) == "dark hospital"
 }
 
+test "a cut isn't said to ease a line that goes on carrying all that's made" {
+  var night = night_with([])
+  obey_at(edit night, 0, switching([:a, :h]))
+  obey_at(edit night, 5, [:switch_town(:northwick)])
+  expect night.grid.flow(:e) == 22_000
+  expect events(night).last() == :went_dark(:northwick, :cut_for_shortage, 5000)
+}
+
+test "a trip's advice isn't something that would have left the line's flow as it was" {
+  trips = [List<Order>(), [:switch_diesel(:north_diesel)]].map(extra => {
+    walked_away(7, switching([:a, :e]) + [:more_steam] + extra).journal.entries
+        .first_where(entry => entry.event is :line_tripped(:h, _, _))
+      else panic("H held")
+  })
+
+  expect trips[0].event == trips[1].event
+  expect not trips[0].remedies.has(:start(:north_diesel))
+}
+
 test "a cut is traced to the shortage that it eased" {
   var night = night_with([tree(2, :j)], gusts_from: 1)
   obey_at(edit night, 5, [:switch_town(:harbor)])
