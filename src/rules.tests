@@ -2,8 +2,9 @@
 // expects is worked out from the equipment, and not from the night's own Grid.
 import random
 import ./frequency { governed_output }
+import ./grid { Grid }
 import ./island { Line, Plant, Site, Town, line_count }
-import ./journal { Event }
+import ./journal { Entry, Event, Remedy }
 import ./network { Closed, Flows, reachable }
 import ./night { Night, Order }
 import ./playthrough
@@ -13,9 +14,8 @@ import ./storm { Storm, StormNumber }
 // One tick or one order. `order` is none for a tick.
 data Step { before: Night, order: Order?, after: Night }
 
-fn Step.events(self) -> List<Event> {
-  @after.journal.entries[@before.journal.entries.size..].map(entry => entry.event)
-}
+fn Step.entries(self) -> List<Entry> { @after.journal.entries[@before.journal.entries.size..] }
+fn Step.events(self) -> List<Event> { @entries().map(entry => entry.event) }
 
 // Plays that storm by rules of thumb, with slips and long absences. An island that's left to random
 // keys soon goes dark, but this one splits with power on both sides, and comes back after a
@@ -245,5 +245,38 @@ test "trees, branches and gusts come when the storm says, whatever the dispatche
     }
 
     expect not is_gusty(weather, night.tick) or night.wind.offer is none
+  })
+}
+
+// What that line carries once the frequency has had all the time that it needs.
+fn eventual_flow(take grid: Grid, line: Line) -> Int {
+  grid.synchronize()
+  for _ in 0..1000 { grid.swing() }
+  grid.flow(line).abs()
+}
+
+fn advised(take grid: Grid, remedy: Remedy) -> Grid {
+  match remedy {
+    :reclose(line) => grid.closed[Int(line)] = true
+    :start(plant) => grid.offers[Int(plant)] = plant.capacity
+    :more_steam => grid.offers[Int(Plant.steam)] = 30_000
+    :less_steam => grid.ease_steam(4000)
+    :cut_off(town) => grid.demands[Int(town)] = 0
+  }
+
+  grid
+}
+
+test "whatever is said to ease an overload lowers that line's flow" (number: StormNumber) {
+  watch(number, step => {
+    for entry in step.entries() {
+      :line_tripped(line, _, _) | :went_dark(_, :cut_for_overload(line), _) =
+        entry.event else continue
+      flow = eventual_flow(step.before.grid, line)
+      expect eventual_flow(step.after.grid, line) < flow
+      for remedy in entry.remedies {
+        expect eventual_flow(advised(step.before.grid, remedy), line) < flow
+      }
+    }
   })
 }
