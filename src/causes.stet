@@ -156,7 +156,7 @@ const least_drop = 40
 
 // Only its flow can trip a line, and that may stay the same while its strain falls. In a shortage
 // it may carry all that's made, however much is wanted. And less demand may only spill more wind.
-fn is_felt(trouble: Trouble, before: Grid, after: Grid) -> Bool {
+pub fn is_felt(trouble: Trouble, before: Grid, after: Grid) -> Bool {
   :overload(line) = trouble else return true
   settled_flow(before, line) - settled_flow(after, line) >= least_drop
 }

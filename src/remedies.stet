@@ -24,7 +24,9 @@ fn Night.remedies(self, trouble: Trouble) -> List<Remedy> {
     .map(town => Remedy.cut_off(town))
 
   actual = causes.strain(@grid, trouble)
-  var helpful = options.filter(remedy => @strain_with(remedy, trouble) * 4 <= actual * 3)
+  var helpful = options.filter(
+    remedy => @strain_with(remedy, trouble) * 4 <= actual * 3 and @would_ease(remedy, trouble)
+  )
 
   // Of the ways to get a generator back, the best leaves the towns least short.
   measure: Trouble = if trouble is :no_generator(site) { :shortage(site) } else { trouble }
@@ -36,6 +38,7 @@ const max_remedies = 3
 
 fn Night.would_ease(self, remedy: Remedy, trouble: Trouble) -> Bool {
   @strain_with(remedy, trouble) < causes.strain(@grid, trouble)
+    and causes.is_felt(trouble, @grid, with_remedy(@grid, remedy))
 }
 
 fn Night.strain_with(self, remedy: Remedy, trouble: Trouble) -> Int {
