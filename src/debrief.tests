@@ -165,6 +165,17 @@ test "a town that has lost its last generator is advised to start one, and not t
   )
 }
 
+test "a town that's stranded beside a cold steam plant is advised to relight it" {
+  var night = night_with([], gusts_from: 1)
+  run_until(edit night, 20)
+  night.obey(:switch_diesel(:south_diesel))
+  run_until(edit night, 60)
+  night.obey(:switch_town(:hospital))
+  night.obey(:switch_diesel(:south_diesel))
+  [_, stranding] = story_texts(night) else panic("there aren't two stories")
+  expect stranding.contains("relighting the steam plant sooner")
+}
+
 test "a cut is still offered under a collapse, and lines that only shed a town aren't blamed" {
   expect page_text(walked_away(7, switching([:g, :m]))).ends_with("""
     Hospital: dark from 00:00 to dawn (6 h 00 min)
