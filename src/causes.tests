@@ -1,5 +1,6 @@
 import random
 import ./island { Town }
+import ./journal { Remedy }
 import ./night { Night, Order }
 import ./scenes { all_orders, events, night_with, run_until, switching, tree, walked_away }
 import ./storm { Storm, StormNumber }
@@ -475,6 +476,38 @@ test "any advice for a stranded town, if it's taken, gives that town a generator
         }
       }
     }
+  }
+}
+
+// All that the dispatcher could have done to leave that town a generator.
+fn ways_to_a_generator(night: Night, town: Town) -> List<Remedy> {
+  var ways = List<Remedy>()
+  for line in Line.all {
+    if night.line_state(line) is not :open { continue }
+    var retried = copy night
+    retried.obey(:switch_line(line))
+    if retried.grid.is_live(town.site) { ways.push(:reclose(line)) }
+  }
+
+  piece = night.grid.piece_at(town.site)
+  for plant, diesel in night.diesels {
+    if piece.has(plant.site) and diesel.has_fuel() { ways.push(:start(plant)) }
+  }
+
+  trip = night.journal.entries.last_where(entry => entry.event is :plant_stopped(:steam, _, _))
+  if piece.has(:steam) and trip is some(last) and night.tick - last.tick > minutes(15) {
+    ways.push(:start(:steam))
+  }
+
+  ways
+}
+
+test "a stranded town is told every way to a generator, up to three" (number: StormNumber) {
+  for night in strandings(number) {
+    (town, stranding) = just_stranded(night)[0]
+    ways = ways_to_a_generator(night, town)
+    expect stranding.remedies.size == min(ways.size, 3)
+    expect stranding.remedies.all(remedy => ways.has(remedy))
   }
 }
 
