@@ -3,7 +3,7 @@ part orders, remedies
 
 import ./causes { Trouble }
 import ./frequency
-import ./generators { Diesel, Steam, WindFarm, steam_minimum, steam_step }
+import ./generators { Diesel, Steam, WindFarm, relight_ticks, steam_minimum, steam_step }
 import ./grid { Grid, Trend, towns_in }
 import ./island { Demand, DieselPlant, Line, Plant, Site, Town, line_count, site_count, town_count }
 import ./journal { DarkReason, Entry, EntryId, Event, Journal, Remedy, StopReason, darkens }

@@ -18,7 +18,12 @@ fn Night.remedies(self, trouble: Trouble) -> List<Remedy> {
     if diesel.offer() is none and diesel.has_fuel() { options.push(:start(plant)) }
   }
 
-  if @steam.offer() is not none { options += [:more_steam, :less_steam] }
+  if @steam.offer() is not none {
+    options += [:more_steam, :less_steam]
+  } else if @had_time_to_relight() {
+    options.push(:start(:steam))
+  }
+
   options += Town.all
     .filter(town => @is_lit(town) and town != :hospital)
     .map(town => Remedy.cut_off(town))
@@ -36,6 +41,12 @@ fn Night.remedies(self, trouble: Trouble) -> List<Remedy> {
 
 const max_remedies = 3
 
+fn Night.had_time_to_relight(self) -> Bool {
+  trip = @journal.entries.last_where(entry => entry.event is :plant_stopped(:steam, _, _))
+    else panic("only a trip stops the steam plant")
+  @tick - trip.tick > relight_ticks
+}
+
 fn Night.would_ease(self, remedy: Remedy, trouble: Trouble) -> Bool {
   @strain_with(remedy, trouble) < causes.strain(@grid, trouble)
     and causes.is_felt(trouble, @grid, with_remedy(@grid, remedy))
@@ -48,6 +59,7 @@ fn Night.strain_with(self, remedy: Remedy, trouble: Trouble) -> Int {
 fn with_remedy(take changed: Grid, remedy: Remedy) -> Grid {
   match remedy {
     :reclose(line) => changed.closed[Int(line)] = true
+    :start(:steam) => changed.offers[Int(Plant.steam)] = steam_minimum
     :start(plant) => changed.offers[Int(plant)] = plant.capacity
     :more_steam => changed.offers[Int(Plant.steam)] = Plant.steam.capacity
     :less_steam => changed.ease_steam(steam_minimum)

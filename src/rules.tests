@@ -258,6 +258,7 @@ fn eventual_flow(take grid: Grid, line: Line) -> Int {
 fn advised(take grid: Grid, remedy: Remedy) -> Grid {
   match remedy {
     :reclose(line) => grid.closed[Int(line)] = true
+    :start(:steam) => grid.offers[Int(Plant.steam)] = 4000
     :start(plant) => grid.offers[Int(plant)] = plant.capacity
     :more_steam => grid.offers[Int(Plant.steam)] = 30_000
     :less_steam => grid.ease_steam(4000)

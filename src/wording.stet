@@ -83,6 +83,7 @@ pub fn refusal_text(refusal: Refusal) -> Text {
 pub fn remedy_text(remedy: Remedy) -> Text {
   match remedy {
     :reclose(line) => "reclosing line {line.letter()}"
+    :start(:steam) => "relighting the steam plant sooner"
     :start(plant) => "running the {plant.title.lower_ascii()}"
     :more_steam => "more steam sooner"
     :less_steam => "less steam sooner"
