@@ -325,6 +325,25 @@ test "steam that was ordered back up too late is blamed for the shortage" {
   expect story(steam_restored_at(103), :northwick).starts_with("steam 18, steam 16, steam 14")
 }
 
+test "a press that the boiler never got as far as isn't blamed" {
+  var night = night_with([], gusts_from: 1)
+  obey_at(edit night, 10, [:more_steam; 5])
+  obey_at(edit night, 11, [:less_steam])
+  run_until(edit night, 30)
+  expect story(night, :harbor) == "wind gusts, collapse, dark harbor"
+}
+
+test "steam that was ordered down before a trip isn't blamed once the plant has been relit" {
+  var night = night_with([])
+  obey_at(edit night, 0, [:less_steam, :switch_town(:old_town), :switch_town(:harbor)])
+  obey_at(edit night, 0, [:switch_town(:sandend)] + switching([:e, :h]))
+  obey_at(edit night, 10, [:more_steam] + switching([:e, :h]))
+  obey_at(edit night, 20, [:switch_town(:old_town)])
+  obey_at(edit night, 26, [:switch_town(:northwick)])
+  expect story(night, :northwick).contains("steam overspeed")
+  expect not story(night, :northwick).contains("steam 18")
+}
+
 // A calm night in which those lines are opened at midnight. It ends before the heaters come on.
 fn replayed(lines: [Line]) -> Night {
   var night = night_with([])
