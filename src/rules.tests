@@ -2,9 +2,10 @@
 // expects is worked out from the equipment, and not from the night's own Grid.
 import random
 import ./frequency { governed_output }
+import ./generators { Steam }
 import ./grid { Grid }
 import ./island { Line, Plant, Site, Town, line_count }
-import ./journal { Entry, Event, Remedy }
+import ./journal { Entry, EntryId, Event, Remedy }
 import ./network { Closed, Flows, reachable }
 import ./night { Night, Order }
 import ./playthrough
@@ -277,6 +278,31 @@ test "whatever is said to ease an overload lowers that line's flow" (number: Sto
       expect eventual_flow(step.after.grid, line) < flow
       for remedy in entry.remedies {
         expect eventual_flow(advised(step.before.grid, remedy), line) < flow
+      }
+    }
+  })
+}
+
+test "a press of a steam key is blamed only if it has made a difference to the boiler" {
+  // For each press since the plant was lit, the boiler if its order had stayed as it was just
+  // before that press, and just after.
+  var boilers = Map<EntryId, [Steam; 2]>()
+  watch(each(1..=30), step => {
+    for at, entry in step.entries() {
+      if entry.event is :plant_started(:steam) { boilers = Map() }
+      if entry.event is :steam_ordered(_, _) {
+        boilers[step.before.journal.entries.size + at] = [step.before.steam, step.after.steam]
+      }
+
+      for cause in entry.causes {
+        if step.after.journal.entries[cause].event is not :steam_ordered(_, _) { continue }
+        expect boilers.get(cause) is some(pair) and pair[0].offer() != pair[1].offer()
+      }
+    }
+
+    if step.order is none and step.after.steam.offer() is not none {
+      for _, edit pair in boilers {
+        for edit boiler in pair { boiler.advance() }
       }
     }
   })
