@@ -1,5 +1,6 @@
 // Finds which earlier events caused a failure. Coming first isn't enough: an event is a cause only
 // if undoing it, on a copy of the grid, eases the trouble.
+import ./boiler
 import ./frequency
 import ./grid { Grid }
 import ./island { Line, Plant, Site, site_count }
@@ -50,12 +51,20 @@ fn thousandths(excess: Int, whole: Int) -> Int {
 // A change in strain that's smaller than this isn't worth telling.
 const least_relief = 20
 
-// `since` is the tick in which the trouble began, and `grid` is as it stood at the failure.
-pub fn find(history: Journal, grid: Grid, trouble: Trouble, since: Int) -> List<EntryId> {
+// `grid` is as it stood at the failure. `since` is the tick in which the trouble began, and `now`
+// is the last in which the generators moved.
+pub fn find(history: Journal, grid: Grid, trouble: Trouble, since: Int, now: Int) -> List<EntryId> {
   entries = history.entries
+  presses = boiler.felt_presses(entries, now)
   var suspects = List<Suspect>()
   for id, entry in reverse entries {
-    if is_suspect(entry, entries[id + 1..], trouble, since) { suspects.push((id, entry.event)) }
+    event = if entry.event is :steam_ordered(_, _) {
+      presses.get(id) else continue
+    } else {
+      entry.event
+    }
+
+    if is_suspect(entry, entries[id + 1..], trouble, since) { suspects.push((id, event)) }
   }
 
   var found = needed(history, suspects, grid, trouble).map(finding => finding.id)
@@ -64,7 +73,7 @@ pub fn find(history: Journal, grid: Grid, trouble: Trouble, since: Int) -> List<
   if trouble is not :no_generator(_) { found += added_up(history, suspects, grid, trouble) }
 
   // If nothing explains it, something that seemed mended is still being felt, so look further back.
-  if found.is_empty() and since >= 0 { return find(history, grid, trouble, since - lag_ticks) }
+  if found.is_empty() and since >= 0 { return find(history, grid, trouble, since - lag_ticks, now) }
 
   found.sort()
   found.dedup()
@@ -254,7 +263,6 @@ fn reverses(later: Event, earlier: Event) -> Bool {
     } else {
       now <= from
     }
-    (:steam_ordered(_, _), :plant_started(:steam)) => true
     else => false
   }
 }

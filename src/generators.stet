@@ -32,10 +32,15 @@ pub fn Steam.relight(edit self) {
   @state = :relighting(relight_ticks)
 }
 
+// The boiler's level after that many ticks under one order.
+pub fn ramped(level: Kilowatts, order: Kilowatts, ticks: Int) -> Kilowatts {
+  reach = ticks * steam_ramp_per_tick
+  level + (order - level).clamp(-reach, reach)
+}
+
 pub fn Steam.advance(edit self) {
   @state = match @state {
-    :running(level) =>
-      :running(level + (@order - level).clamp(-steam_ramp_per_tick, steam_ramp_per_tick))
+    :running(level) => :running(ramped(level, @order, 1))
     :tripped => :tripped
     :relighting(1) => :running(steam_minimum)
     :relighting(left) => :relighting(left - 1)

@@ -26,6 +26,8 @@ data Drift { trend: Trend = :steady, since: Int = 0 }
 pub type Night {
   pub readonly storm: Storm,
   pub readonly tick: Int = 0,
+  // The last tick in which the generators moved. They move at the end of each.
+  generators_tick: Int = 0,
   pub readonly circuits: List<Circuit>,
   pub readonly steam: Steam,
   pub readonly wind: WindFarm,
@@ -248,6 +250,7 @@ fn Night.run_generators(edit self) {
   if @wind.offer is not none and speed >= cut_out_speed { @stop(:wind, :gusts) }
 
   idle = Plant.all.filter(plant => @offer(plant) is none)
+  @generators_tick = @tick
   @steam.advance()
   @wind.advance(speed)
   for plant, edit diesel in @diesels { diesel.advance(@grid.output(plant)) }
@@ -368,7 +371,10 @@ fn Night.strand(edit self, site: Site) {
 data Explanation { causes: List<EntryId> = [], remedies: List<Remedy> = [] }
 
 fn Night.explain(self, trouble: Trouble, since: Int) -> Explanation {
-  Explanation { causes: causes.find(@journal, @grid, trouble, since), remedies: @remedies(trouble) }
+  Explanation {
+    causes: causes.find(@journal, @grid, trouble, since, @generators_tick),
+    remedies: @remedies(trouble),
+  }
 }
 
 fn Night.record(edit self, take event: Event, take why: Explanation = Explanation {}) -> EntryId {
