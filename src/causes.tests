@@ -344,6 +344,45 @@ test "steam that was ordered down before a trip isn't blamed once the plant has 
   expect not story(night, :northwick).contains("steam 18")
 }
 
+// Steam is ordered far down while three towns are off. It's ordered back at 00:40, and they're
+// reconnected `wait` minutes later.
+fn steam_ordered_back(presses: Int, wait: Int) -> Night {
+  var night = night_with([])
+  towns: List<Order> = [:switch_town(:old_town), :switch_town(:harbor), :switch_town(:highfield)]
+  obey_at(edit night, 0, towns + List.filled(presses, Order.less_steam))
+  obey_at(edit night, 40, List.filled(presses, Order.more_steam))
+  obey_at(edit night, 40 + wait, towns)
+  run_until(edit night, 100)
+  night
+}
+
+test "a drop in steam is blamed while the boiler is still on its way back" {
+  expect steam_ordered_back(0, 2).is_lit(:harbor)
+  expect story(steam_ordered_back(8, 2), :harbor).starts_with("steam")
+}
+
+// The wind farm has the north and the east to itself. Two towns are reconnected `wait` minutes
+// after 00:25, which is when it restarts if there were gusts.
+fn wind_restarted(has_gusts: Bool, wait: Int) -> Night {
+  var weather = copy night_with([]).storm
+  for edit speed in weather.speeds[1..20] {
+    speed = if has_gusts { 100 } else { 50 }
+  }
+
+  var night = Night(weather)
+  towns: List<Order> = [:switch_town(:northwick), :switch_town(:highfield)]
+  obey_at(edit night, 0, towns + [:switch_town(:sandend), :switch_town(:hospital)])
+  obey_at(edit night, 0, switching([:c, :f, :l]) + [:less_steam; 3])
+  obey_at(edit night, 25 + wait, towns)
+  run_until(edit night, 100)
+  night
+}
+
+test "gusts are blamed while the wind farm is still on its way back" {
+  expect wind_restarted(false, 1).is_lit(:highfield)
+  expect story(wind_restarted(true, 1), :highfield).contains("wind gusts")
+}
+
 // A calm night in which those lines are opened at midnight. It ends before the heaters come on.
 fn replayed(lines: [Line]) -> Night {
   var night = night_with([])
