@@ -383,6 +383,33 @@ test "gusts are blamed while the wind farm is still on its way back" {
   expect story(wind_restarted(true, 1), :highfield).contains("wind gusts")
 }
 
+// The steam plant is cut loose so that it trips, and is back at 00:25, when it's ordered up again.
+// The towns that the wind farm can't carry are reconnected `wait` minutes later.
+fn steam_relit(wait: Int) -> Night {
+  var night = night_with([])
+  towns: List<Order> = [:switch_town(:old_town), :switch_town(:harbor), :switch_town(:highfield)]
+  obey_at(edit night, 0, towns + switching([:e, :h]))
+  obey_at(edit night, 10, switching([:e, :h]) + [:more_steam])
+  obey_at(edit night, 25, [:more_steam; 8])
+  obey_at(edit night, 25 + wait, towns)
+  run_until(edit night, 100)
+  night
+}
+
+test "a loss is named whenever the towns were reconnected too soon after it" {
+  (wait, loss) = (each(0..40), each("steam 12", "wind gusts", "steam overspeed"))
+  night = match loss {
+    "steam 12" => steam_ordered_back(8, wait)
+    "wind gusts" => wind_restarted(true, wait)
+    else => steam_relit(wait)
+  }
+
+  // With time enough nothing fails, so each collapse here needed the loss.
+  if wait == 0 { expect not night.is_lit(:highfield) }
+  if wait >= 30 { expect night.is_lit(:highfield) }
+  expect night.is_lit(:highfield) or story(night, :highfield).contains(loss)
+}
+
 // A calm night in which those lines are opened at midnight. It ends before the heaters come on.
 fn replayed(lines: [Line]) -> Night {
   var night = night_with([])
