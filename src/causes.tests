@@ -348,7 +348,7 @@ test "steam that was ordered down before a trip isn't blamed once the plant has 
 // reconnected `wait` minutes later.
 fn steam_ordered_back(presses: Int, wait: Int) -> Night {
   var night = night_with([])
-  towns: List<Order> = [:switch_town(:old_town), :switch_town(:harbor), :switch_town(:highfield)]
+  towns: List<Order> = [:switch_town(:old_town), :switch_town(:harbor), :switch_town(:hospital)]
   obey_at(edit night, 0, towns + List.filled(presses, Order.less_steam))
   obey_at(edit night, 40, List.filled(presses, Order.more_steam))
   obey_at(edit night, 40 + wait, towns)
@@ -397,9 +397,9 @@ fn steam_relit(wait: Int) -> Night {
 }
 
 test "a loss is named whenever the towns were reconnected too soon after it" {
-  (wait, loss) = (each(0..40), each("steam 12", "wind gusts", "steam overspeed"))
+  (wait, loss) = (each(0..40), each("steam", "wind gusts", "steam overspeed"))
   night = match loss {
-    "steam 12" => steam_ordered_back(8, wait)
+    "steam" => steam_ordered_back(8, wait)
     "wind gusts" => wind_restarted(true, wait)
     else => steam_relit(wait)
   }
