@@ -2,6 +2,7 @@
 // if undoing it, on a copy of the grid, eases the trouble.
 import ./boiler
 import ./frequency
+import ./generators { wind_ramp_ticks }
 import ./grid { Grid }
 import ./island { Line, Plant, Site, site_count }
 import ./journal { Entry, EntryId, Event, Journal }
@@ -64,7 +65,7 @@ pub fn find(history: Journal, grid: Grid, trouble: Trouble, since: Int, now: Int
       entry.event
     }
 
-    if is_suspect(entry, entries[id + 1..], trouble, since) { suspects.push((id, event)) }
+    if is_suspect(entry, entries[id + 1..], trouble, since, now) { suspects.push((id, event)) }
   }
 
   var found = needed(history, suspects, grid, trouble).map(finding => finding.id)
@@ -220,7 +221,7 @@ fn Rewind.without(self, event: Event) -> Rewind {
 // Generators take a while to answer a change, so trouble may begin this long after its cause.
 const lag_ticks = minutes(15)
 
-fn is_suspect(entry: Entry, later: [Entry], trouble: Trouble, since: Int) -> Bool {
+fn is_suspect(entry: Entry, later: [Entry], trouble: Trouble, since: Int, now: Int) -> Bool {
   if is_return_to_normal(entry.event) and entry.tick < since - lag_ticks { return false }
 
   // Undoing the earlier of two like events would only seem to undo the later one.
@@ -231,7 +232,18 @@ fn is_suspect(entry: Entry, later: [Entry], trouble: Trouble, since: Int) -> Boo
     return not later.any(other => other.event is :plant_started(:steam))
   }
 
+  if trouble is not :no_generator(_) and is_wind_recovering(entry.event, later, now) { return true }
+
   not later.any(other => other.tick <= since and reverses(other.event, entry.event))
+}
+
+// Whether that's the wind farm's last stop, and it hasn't yet had time to ramp back up.
+fn is_wind_recovering(event: Event, later: [Entry], now: Int) -> Bool {
+  :plant_stopped(:wind, _, lost) = event else return false
+  if later.any(other => other.event is :plant_stopped(:wind, _, _)) { return false }
+  later.any(
+    other => other.event is :plant_started(:wind) and now < other.tick + wind_ramp_ticks(lost)
+  )
 }
 
 fn is_return_to_normal(event: Event) -> Bool {
@@ -253,16 +265,14 @@ fn reverses(later: Event, earlier: Event) -> Bool {
   match (earlier, later) {
     (_, :line_closed(line)) => earlier.lost_line() == line
     (:line_closed(line), _) => later.lost_line() == line
-    // Steam is relit at its minimum, so a trip is felt until it has been ordered back up.
-    (:plant_stopped(:steam, _, lost), _) => later is :steam_ordered(_, now) and now >= lost
+    // Steam is relit at its minimum, and undoing a trip does nothing once the boiler is back. But
+    // it mustn't seem to undo whatever brings the boiler down next.
+    (:plant_stopped(:steam, _, lost), :steam_ordered(from, to)) => to < lost <= from
+    (:plant_stopped(:steam, _, lost), _) =>
+      later is :plant_stopped(:steam, _, again) and again >= lost
     (:plant_stopped(a, _, _), :plant_started(b)) | (:plant_started(a), :plant_stopped(b, _, _)) =>
       a == b
     (:went_dark(a, _, _), :reconnected(b)) | (:reconnected(a), :went_dark(b, _, _)) => a == b
-    (:steam_ordered(from, to), :steam_ordered(_, now)) => if to < from {
-      now >= from
-    } else {
-      now <= from
-    }
     else => false
   }
 }

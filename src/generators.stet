@@ -100,6 +100,9 @@ fn wind_power(speed: WindSpeed) -> Kilowatts {
   Plant.wind.capacity - max(cut_out_speed - speed, 0) * 25
 }
 
+// How long it takes from a restart to reach that offer.
+pub fn wind_ramp_ticks(offer: Kilowatts) -> Int { (offer - wind_first_offer) / wind_ramp_per_tick }
+
 pub fn WindFarm.stop(edit self) { self = WindFarm { offer: none } }
 
 pub fn WindFarm.advance(edit self, speed: WindSpeed) {
