@@ -410,6 +410,24 @@ test "a loss is named whenever the towns were reconnected too soon after it" {
   expect night.is_lit(:highfield) or story(night, :highfield).contains(loss)
 }
 
+// Both diesels run, and the island is split along those lines. Then gusts and low steam sink it,
+// and the lines in `reclosed` are reclosed in that minute.
+fn rejoined(split: [Line], reclosed: [Line], minute: Int) -> Night {
+  var night = night_with([], gusts_from: 10)
+  obey_at(edit night, 0, [:switch_diesel(:north_diesel), :switch_diesel(:south_diesel)])
+  obey_at(edit night, 7, switching(split) + List.filled(5, Order.less_steam))
+  obey_at(edit night, minute, switching(reclosed))
+  run_until(edit night, 70)
+  night
+}
+
+test "a reclose that took the hospital down with a sinking island is in its story alone" {
+  expect rejoined([:g, :m], [], 20).is_lit(:hospital)
+  night = rejoined([:g, :m], [:g], 20)
+  expect story(night, :hospital).ends_with("wind gusts, close g, collapse, dark hospital")
+  expect story(night, :harbor).ends_with("wind gusts, collapse, dark harbor")
+}
+
 // A calm night in which those lines are opened at midnight. It ends before the heaters come on.
 fn replayed(lines: [Line]) -> Night {
   var night = night_with([])
