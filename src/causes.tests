@@ -428,6 +428,17 @@ test "a reclose that took the hospital down with a sinking island is in its stor
   expect story(night, :harbor).ends_with("wind gusts, collapse, dark harbor")
 }
 
+test "a reclose is in the story of each town that would have stayed lit without it" {
+  split: List<Line> = each([:g, :m], [:c, :d], [:b, :f, :g, :j], [:g, :j, :l], [:c, :d, :g, :m])
+  (line, minute) = (each(split), each(8, 14, 20))
+  (apart, joined) = (rejoined(split, [], minute), rejoined(split, [line], minute))
+  for town in Town.all {
+    if apart.is_lit(town) and not joined.is_lit(town) {
+      expect story(joined, town).contains("close {line.name}")
+    }
+  }
+}
+
 // A calm night in which those lines are opened at midnight. It ends before the heaters come on.
 fn replayed(lines: [Line]) -> Night {
   var night = night_with([])

@@ -135,6 +135,7 @@ fn severity(failure: Event, event: Event) -> Int? {
     (:line_tripped(line, _, _), :line_tripped(again, flow, _)) if again == line => flow
     (:plant_stopped(_, :overspeed, _), :plant_stopped(_, :overspeed, _)) => 0
     (:went_dark(town, :stranded, _), :went_dark(again, :stranded, _)) if again == town => 0
+    (:went_dark(town, :collapse, _), :went_dark(again, :collapse, _)) if again == town => 0
     (:collapsed(piece, _), :collapsed(again, balance))
       if towns_in(piece).any(town => again.has(town.site)) =>
         (balance.demand - balance.supply) * 1000 / balance.demand
