@@ -209,9 +209,24 @@ fn Night.collapse(edit self, piece: Piece) {
   lit_towns = towns_in(piece).filter(town => @is_lit(town))
   largest = lit_towns.max_by(town => town.people) else panic("only demand can sink a piece")
   why = @explain(:shortage(largest.site), @drifting_since(piece.sites[0], :sinking))
-  collapse = Explanation { causes: [@record(:collapsed(piece, @grid.balance(piece)), why)] }
-  for town in lit_towns { @darken(town, :collapse, collapse) }
-  for plant in @grid.running_in(piece) { @stop(plant, :collapse, collapse) }
+  recloses = lit_towns.map(town => @recloses_that_sank(town))
+  collapse = @record(:collapsed(piece, @grid.balance(piece)), why)
+  for at, town in lit_towns {
+    @darken(town, :collapse, Explanation {
+      causes: recloses[at].filter(id => not why.causes.has(id)) + [collapse],
+    })
+  }
+
+  for plant in @grid.running_in(piece) {
+    @stop(plant, :collapse, Explanation { causes: [collapse] })
+  }
+}
+
+// A reclose may have helped the rest of a piece, and yet have brought this town into its shortage.
+fn Night.recloses_that_sank(self, town: Town) -> List<EntryId> {
+  since = @drifting_since(town.site, :sinking)
+  causes.find(@journal, @grid, :shortage(town.site), since, @generators_tick)
+    .filter(id => @journal.entries[id].event is :line_closed(_))
 }
 
 fn Night.run_weather(edit self) {
