@@ -2,11 +2,11 @@
 // causes.stet, which looks only at a copy of one moment.
 import random
 import ./generators { diesel_start_ticks, relight_ticks }
-import ./grid { towns_in }
-import ./island { Demand, Line }
+import ./grid { Balance, towns_in }
+import ./island { Demand, Line, Town }
 import ./journal { Entry, EntryId, Event }
 import ./night { Night, Order, limit_demand, refuel, set_rating }
-import ./scenes { run_until, some_order, walked_away }
+import ./scenes { events, run_until, some_order, walked_away }
 import ./storm { Storm, restart_speed }
 import ./units { clock_text, dawn, minutes, ticks_per_minute }
 import ./wording
@@ -36,6 +36,10 @@ fn can_leave_out(event: Event) -> Bool {
 }
 
 fn is_stranding(entry: Entry) -> Bool { entry.event is :went_dark(_, :stranded, _) }
+
+fn is_cut(event: Event) -> Bool {
+  event is :went_dark(_, :cut_for_overload(_) | :cut_for_shortage, _)
+}
 
 // How long before its entry an event has to be ordered. A trip comes at the start of its tick.
 table lead_ticks(event: Event) -> Int {
@@ -114,6 +118,9 @@ fn Inquiry.replay(self, left_out: [EntryId]) -> Night {
       }
     }
 
+    // A cut is judged by the trouble that there was when it was ordered.
+    if is_cut(@failure.event) and night.tick == @failure.tick { break }
+
     refuel(edit night)
     night.advance()
     limit_demand(edit night, highest)
@@ -137,14 +144,33 @@ fn severity(failure: Event, event: Event) -> Int? {
     (:went_dark(town, :stranded, _), :went_dark(again, :stranded, _)) if again == town => 0
     (:went_dark(town, :collapse, _), :went_dark(again, :collapse, _)) if again == town => 0
     (:collapsed(piece, _), :collapsed(again, balance))
-      if towns_in(piece).any(town => again.has(town.site)) =>
-        (balance.demand - balance.supply) * 1000 / balance.demand
+      if towns_in(piece).any(town => again.has(town.site)) => unmet(balance)
     else => none
   }
 }
 
+// How bad the trouble behind that cut is now, or none if there's none.
+fn trouble_behind(cut: Event, night: Night) -> Int? {
+  match cut {
+    :went_dark(_, :cut_for_overload(line), _) if night.grid.flow(line).abs() > line.rating =>
+      night.grid.flow(line).abs()
+    :went_dark(town, :cut_for_shortage, _) => {
+      balance = night.grid.balance(night.grid.piece_at(town.site))
+      if balance.demand > balance.supply { unmet(balance) } else { none }
+    }
+    else => none
+  }
+}
+
+fn unmet(balance: Balance) -> Int { (balance.demand - balance.supply) * 1000 / balance.demand }
+
 fn Inquiry.outcome(self, left_out: [EntryId]) -> Outcome? {
-  @replay(left_out).journal.entries
+  night = @replay(left_out)
+  if is_cut(@failure.event) {
+    return Outcome { tick: night.tick, severity: try trouble_behind(@failure.event, night) }
+  }
+
+  night.journal.entries
     .filter(entry => entry.tick >= @failure.tick - most_early)
     .filter_map(entry => Outcome {
       tick: entry.tick,
@@ -188,7 +214,7 @@ fn idle_causes(night: Night) -> List<Text> {
   var idle = List<Text>()
   entries = night.journal.entries
   for id, entry in entries {
-    if severity(entry.event, entry.event) is none { continue }
+    if severity(entry.event, entry.event) is none and not is_cut(entry.event) { continue }
 
     // Towns that are stranded together have the same causes.
     if is_stranding(entries[id - 1]) and entries[id - 1].causes == entry.causes { continue }
@@ -225,6 +251,40 @@ fn drawn_night(seed: Int) -> Night {
 
 test "each event that a story names mattered, in a replay of the night" {
   expect idle_causes(drawn_night(each(1..=200))) == []
+}
+
+// Any storm, for a dispatcher who answers each alarm by cutting off towns at random.
+fn night_of_cuts(seed: Int) -> Night {
+  var rng = random.new(seed)
+  var night = Night(Storm(1 + rng.below(storm.max_number)))
+  for _ in 0..rng.between(1, 4) {
+    night.obey(some_order(edit rng)) catch _ {}
+  }
+
+  while not night.is_over() {
+    town = Town.all[rng.below(Town.all.size)]
+    if rng.below(20) == 0 and night.is_lit(town) and has_alarm(night) {
+      night.obey(:switch_town(town))
+    }
+
+    night.advance()
+  }
+
+  night
+}
+
+fn has_alarm(night: Night) -> Bool {
+  Line.all.any(line => night.warning(line) is not none) or not night.grid.runaways().is_empty()
+}
+
+test "each event that's named behind a cut had made the trouble worse, in a replay" {
+  expect idle_causes(night_of_cuts(each(1..=40))) == []
+}
+
+test "those nights have cuts of both kinds" {
+  cuts = List.filled_by(10, at => night_of_cuts(at + 1)).flat_map(events)
+  expect cuts.any(event => event is :went_dark(_, :cut_for_overload(_), _))
+  expect cuts.any(event => event is :went_dark(_, :cut_for_shortage, _))
 }
 
 test "the replays would catch an event that had nothing to do with it" {
