@@ -22,6 +22,20 @@ pub fn Night.obey(edit self, order: Order) {
 
   claim if (old self).is_settled() { @is_settled() }
 
+  // A lit town can always be cut off.
+  claim if order is :switch_town(town) and (old self).is_lit(town) {
+    succeeds and not @is_lit(town)
+  }
+
+  // A line can be switched unless it's hot or under a tree.
+  claim if order is :switch_line(line) {
+    match (old self).line_state(line) {
+      :closed => succeeds and @line_state(line) is :open
+      :open => succeeds and @line_state(line) is :closed
+      :cooling(_) | :under_tree(_) => fails and @line_state(line) == (old self).line_state(line)
+    }
+  }
+
   match order {
     :more_steam if @steam.state is :tripped => @steam.relight()
     :more_steam => @order_steam(steam_step)
