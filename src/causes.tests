@@ -265,6 +265,11 @@ test "a deeper shortage isn't blamed for a trip if the line already carried all 
   expect trip_causes(night, :e) == "open h, tree a, cold"
 }
 
+test "gusts that never overloaded a line aren't blamed as the first of two causes" {
+  night = walked_away(746, [:switch_town(:northwick), :more_steam, :more_steam])
+  expect trip_causes(night, :l) == "tree f, branch d"
+}
+
 test "a rise in demand is blamed for a trip if there was power enough to meet it" {
   night = walked_away(1749, [
     :switch_town(:northwick),
