@@ -253,6 +253,14 @@ test "each event that a story names mattered, in a replay of the night" {
   expect idle_causes(drawn_night(each(1..=200))) == []
 }
 
+// In these storms, a line is close to its rating in the first squall, and then a branch overloads
+// it.
+test "each named event mattered, however deep a shortage there was before the overload" {
+  steam = List.filled(each(0..=3), Order.more_steam)
+  night = walked_away(each(746, 9348), steam + [:switch_town(each(Town.all))])
+  expect idle_causes(night) == []
+}
+
 // Any storm, for a dispatcher who answers each alarm by cutting off towns at random.
 fn night_of_cuts(seed: Int) -> Night {
   var rng = random.new(seed)
