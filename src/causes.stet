@@ -124,7 +124,7 @@ fn added_up(history: Journal, suspects: [Suspect], grid: Grid, trouble: Trouble)
   var found = List<EntryId>(), rewind = Rewind(grid, trouble)
   for at, (id, event) in suspects {
     before = rewind.best()
-    if before.strain == 0 { break }
+    if before.strain == 0 or (found.size > 0 and is_within_rating(before.grid, trouble)) { break }
     rewind = rewind.without(event)
     after = rewind.best()
     if not is_relief(before, after) { continue }
@@ -169,6 +169,11 @@ const least_drop = 40
 pub fn is_felt(trouble: Trouble, before: Grid, after: Grid) -> Bool {
   :overload(line) = trouble else return true
   settled_flow(before, line) - settled_flow(after, line) >= least_drop
+}
+
+// A shortage can keep a line within its rating, though it has some strain.
+fn is_within_rating(grid: Grid, trouble: Trouble) -> Bool {
+  trouble is :overload(line) and settled_flow(grid, line) <= line.rating
 }
 
 // What a line carries once the generators of its piece have answered the demand as best they can.
