@@ -1,7 +1,9 @@
 # Notes
 
 ## Open questions
-None.
+1. Is it enough that rule 5 holds nearly always? Causes are judged on a copy of one moment, so a story can name an event that changed nothing. In storm 7319, press 4 and ↑ and walk away: B's trip at 01:45 names the heaters, which came on too late to matter. README.md lists the kinds. The alternative is to play the night again for each suspect, which means rewriting the search.
+2. Should a story name a diesel that I stopped, a town that I reconnected or a line that I reclosed, long before the trouble? Today those count for 15 minutes, unless nothing else explains it. Naming them all is closer to rule 5, but most stories would then list routine work.
+3. Should a trip's story name an order that added to the flow, but kept the towns from going short? Today it doesn't: steam that they needed isn't blamed, and nor is a cut that moved the overload to another line, if the piece would have been short without it. Naming those is closer to rule 5, but blames what may have been the right move.
 
 ## Rules that must always hold
 1. Power divides among the lines that remain. A line that's out carries nothing, and no power appears or vanishes on the way.
@@ -21,8 +23,12 @@ None.
 - Only lost lines and lost generators are blamed for leaving a piece with no generator. A diesel there counts if it had run dry or tripped, or if I stopped it in the last 15 minutes.
 - If a split made the steam plant race, the generators that were lost on the far side aren't blamed for stranding its towns.
 - An event is blamed for a trip only if it added to the line's flow. A deeper shortage doesn't, if the line already carried all that was made.
+- A cut or a piece of advice is said to ease an overload only if it lowers the line's flow, once the generators have answered.
+- A steam order is blamed only for what it has done to the boiler. A drop in steam, a steam trip or a stop of the wind farm counts until the plant has ramped back up.
+- A reclose that brought a town into a collapse is in that town's story, even if it helped the rest of the piece.
+- Presses of a steam key are told as one order if they go the same way within 10 minutes, with no other event between them.
 - If a line or a town was switched the same way several times, only the last time is blamed.
-- The advice for a piece with no generator is whatever would have left it a generator, even one too small for its towns, with the best first.
+- The advice for a piece with no generator is whatever would have left it a generator, even one too small for its towns, with the best first. Relighting the steam plant counts if it tripped more than 15 minutes before.
 - Towns that go dark in different pieces, or lose their generators by different events, keep their own stories.
 - A tripped line cools for 8 minutes, and a tree takes 35 to 50 to clear. A line that a branch hit can be reclosed at once.
 - A line's countdown assumes that its flow stays the same. It shortens if the overload gets worse, but never to less than 12 seconds from its start.
@@ -31,6 +37,7 @@ None.
 - Every storm splits the island at least once. None strikes the hospital's cable, K, or has both of the steam plant's lines down together.
 - Demand rises at 01:45, 04:10 and 05:20, to 130% of midnight's.
 - Steam gives up to 2 MW more or 4 MW less than its setting, to hold the frequency. Wind and diesels give all they have, and back off above 50.2 Hz.
+- The steam plant trips at 53 Hz only while its piece is still speeding up.
 - A collapse stops every generator in its piece. Steam takes 15 minutes to relight, and comes back at 4 MW.
 - Pieces that are joined take the average of their sites' frequencies. That's the one exception to rule 3.
 - An idling diesel burns a third as much fuel as one at full output. There's no refueling.
