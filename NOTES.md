@@ -1,21 +1,22 @@
 # Notes
 
 ## Open questions
-1. Is it enough that rule 5 holds nearly always? Causes are judged on a copy of one moment, so a story can name an event that changed nothing. In storm 7319, press 4 and ↑ and walk away: B's trip at 01:45 names the heaters, which came on too late to matter. README.md lists the kinds. The alternative is to play the night again for each suspect, which means rewriting the search.
-2. Should a story name a diesel that I stopped, a town that I reconnected or a line that I reclosed, long before the trouble? Today those count for 15 minutes, unless nothing else explains it. Naming them all is closer to rule 5, but most stories would then list routine work.
-3. Should a trip's story name an order that added to the flow, but kept the towns from going short? Today it doesn't: steam that they needed isn't blamed, and nor is a cut that moved the overload to another line, if the piece would have been short without it. Naming those is closer to rule 5, but blames what may have been the right move.
+None.
 
 ## Rules that must always hold
 1. Power divides among the lines that remain. A line that's out carries nothing, and no power appears or vanishes on the way.
-2. A line trips only from the flow that it really carried, and only after I've had 12 seconds of unbroken warning.
+2. A line trips only from the flow that it really carried, and only after I've had 12 seconds of unbroken warning. After a takeover, the warning that I'd had by that minute counts.
 3. The frequency sinks whenever demand outruns supply, and never otherwise.
 4. Each piece of a split network lives on its own generation, with its own frequency. No town is lit without a generator in its piece.
-5. The report traces every blackout through the events that caused it, and leaves out those that had nothing to do with it. Events that were each needed are all named, even if the part that they cut away has since gone dark or lost its generator. Of two that would each have been enough, the first is named.
-6. The report's times in the dark are the ones that I saw, and it never says that the hospital stayed lit if it didn't.
+5. The report traces every blackout through the events that caused it, and leaves out those that had nothing to do with it. Events that were each needed are all named, even if the part that they cut away has since gone dark or lost its generator. Of two that would each have been enough, the first is named. It's enough that this holds nearly always, so long as README.md gives its limits.
+6. The report's times in the dark are the ones that I saw in the night as it finally ran, and it never says that the hospital stayed lit if it didn't.
 7. The same storm brings the same weather, whatever I do.
 8. Every blackout that I didn't simply order is traced back to the weather, the fuel, the demand or my own orders. No story begins with a trip or a collapse.
 9. Towns that lose their last generator together, in one piece, get one story, with the same causes and the same advice.
 10. The report never tells me that cutting off a town would have helped where no generator was left.
+11. After a takeover, the night and its stories are exactly those of a night played straight through with the orders that I kept, at the same moments.
+12. Looking back shows what really happened, and changes nothing.
+13. A practice night never becomes my best.
 
 ## Other rules that a player would notice
 - No town reconnects and no line recloses by itself. The wind farm does restart, after five minutes of wind at 80 km/h or less.
@@ -23,6 +24,8 @@
 - Only lost lines and lost generators are blamed for leaving a piece with no generator. A diesel there counts if it had run dry or tripped, or if I stopped it in the last 15 minutes.
 - If a split made the steam plant race, the generators that were lost on the far side aren't blamed for stranding its towns.
 - An event is blamed for a trip only if it added to the line's flow. A deeper shortage doesn't, if the line already carried all that was made.
+- An order that kept the towns supplied isn't blamed for a trip, even if it added to the flow.
+- A diesel that I stopped, a town that I reconnected or a line that I reclosed is blamed for 15 minutes, and after that only if nothing else explains the trouble.
 - A cut or a piece of advice is said to ease an overload only if it lowers the line's flow, once the generators have answered.
 - A steam order is blamed only for what it has done to the boiler. A drop in steam, a steam trip or a stop of the wind farm counts until the plant has ramped back up.
 - A reclose that brought a town into a collapse is in that town's story, even if it helped the rest of the piece.
@@ -45,4 +48,12 @@
 - The hospital has no backup of its own, and a blackout counts even if it began and ended within one pause.
 - Times in the dark are rounded up to the minute. The score weighs towns by their people, and any night that kept the hospital beats any that didn't.
 - Nothing is saved. The best score for each storm lasts until the program ends.
-- The clock stops during the briefing, the question about leaving, and while the terminal is too small.
+- The clock stops during the briefing, the question about leaving and a look back, and while the terminal is too small.
+- A look back shows a minute as the clock first turned to it, before any order given in it. A refusal that was still in the news then is shown too. The minutes run from 00:00 to the current one, or to 05:59 after dawn.
+- A blackout's lead-up is 20 minutes before its printed start, or 00:00 if that's later. There the screen says who goes dark, and when. If a town goes dark in more than three of the minutes that share 00:00, it gives just the first and the last.
+- From the desk, a look back opens at the current minute. From the report, it opens at the lead-up to the hospital's first blackout, or else to the one blackout with the most people times time in the dark, or else at 05:59. That time isn't rounded, and the earliest wins a tie.
+- Leaving a look back returns to the desk, paused, or to the report, scrolled as it was.
+- A takeover starts paused, and drops all that came later, with the orders given in that minute. One at 00:00 is a plain retry, though paused.
+- Any other takeover makes the night practice, even one at the current minute. Its report counts the takeovers since the last retry or new storm, in place of the line on my best.
+- An ordinary night that reached dawn keeps its score, even if I then go back into it.
+- After a takeover from a dawn report, the next report gives that one's score, and each town whose printed time in the dark differs. Takeovers from the desk keep that comparison, and a retry or a new storm drops it.
