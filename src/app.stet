@@ -1,10 +1,11 @@
-// A sitting at the game: the night that's being played, and whether its clock runs.
+// A sitting at the game: the night that's being played, its past, and whether its clock runs.
 import ./debrief { Row }
 import ./island { Line }
+import ./look_back { LookBack }
 import ./night { Night, Order, Refusal }
 import ./report { Report, Score }
 import ./storm { Storm, StormNumber }
-import ./units { minutes }
+import ./units { minutes, ticks_per_minute }
 
 // The clock runs only on the map. The dawn report is laid out just once, since it can be long.
 pub type Screen = briefing | map | leaving | debrief(Frozen<List<Row>>)
@@ -13,9 +14,16 @@ pub type Screen = briefing | map | leaving | debrief(Frozen<List<Row>>)
 const skip_speed = 6
 const refusal_ticks = minutes(3)
 
+// The desk as the clock turned to a minute. It has the whole night, so nothing is worked out again.
+pub data Snapshot { night: Night, refused: (Refusal, Int)? = none }
+
 pub type App {
   pub readonly night: Night,
+  // One for each minute so far, up to 05:59. They're frozen, since each key copies the App.
+  past: List<Frozen<Snapshot>>,
   pub screen: Screen = :briefing,
+  // This covers the screen, which stays as it was.
+  pub readonly look_back: LookBack? = none,
   pub readonly is_paused: Bool = false,
   pub readonly is_skipping: Bool = false,
   // The last order, if it was refused, and the tick in which that happened.
@@ -24,7 +32,10 @@ pub type App {
   best_scores: Map<StormNumber, Score> = Map(),
 }
 
-pub fn App.new(number: StormNumber) -> App { App { night: Night(Storm(number)) } }
+pub fn App.new(number: StormNumber) -> App {
+  midnight = Night(Storm(number))
+  App { night: midnight, past: [Frozen.of(Snapshot { night: midnight })] }
+}
 
 pub fn App.is_running(self) -> Bool { @screen is :map and not @is_paused }
 
@@ -36,9 +47,12 @@ pub fn App.order(edit self, order: Order) {
   @night.obey(order) catch refusal { @refused = (refusal, @night.tick) }
 }
 
-pub fn App.refusal(self) -> Refusal? {
-  (refusal, tick) = try @refused
-  if @night.tick < tick + refusal_ticks { refusal } else { none }
+pub fn App.refusal(self) -> Refusal? { recent_refusal(@refused, @night.tick) }
+pub fn Snapshot.refusal(self) -> Refusal? { recent_refusal(@refused, @night.tick) }
+
+fn recent_refusal(refused: (Refusal, Int)?, now: Int) -> Refusal? {
+  (refusal, tick) = try refused
+  if now < tick + refusal_ticks { refusal } else { none }
 }
 
 // One beat of the real clock. Skipping stops at the first sign of trouble, so it never eats into a
@@ -61,6 +75,8 @@ fn App.advance(edit self) {
   @night.advance()
   if @night.is_over() {
     @screen = :debrief(Frozen.of(debrief.rows(@night, @best_scores.get(@night.storm.number))))
+  } else if @night.tick % ticks_per_minute == 0 {
+    @past.push(Frozen.of(Snapshot { night: @night, refused: @refused }))
   }
 }
 
@@ -83,10 +99,24 @@ fn App.begin(edit self, number: StormNumber) {
     if score > best { best = score }
   }
 
-  self = App { night: Night(Storm(number)), screen: :map, best_scores: @best_scores }
+  self = App { ..App(number), screen: :map, best_scores: @best_scores }
 }
 
 // Leaves the island to itself until dawn.
 pub fn App.walk_away(edit self) {
   while not @night.is_over() { @advance() }
 }
+
+pub fn App.snapshot(self, minute: Size) -> Frozen<Snapshot> { @past[minute] }
+
+pub fn App.open_look_back(edit self) {
+  (@is_paused, @is_skipping) = (true, false)
+  @look_back = LookBack(@past.size - 1)
+}
+
+pub fn App.move_look_back(edit self, move: fn(edit LookBack)) {
+  edit look = @look_back else panic("nobody is looking back")
+  move(edit look)
+}
+
+pub fn App.close_look_back(edit self) { @look_back = none }

@@ -16,6 +16,7 @@ const controls = [
   ("A-M", "Reclose a line, or open it. None recloses by itself."),
   ("Space", "Pause to think. Your orders still work."),
   ("Tab", "Skip ahead until something happens. A minute is usually a second."),
+  ("Z", "Look back through the night."),
 ]
 
 const advice = """
@@ -40,6 +41,6 @@ pub fn draw(edit frame: Frame, number: StormNumber) {
     frame.put(left + 8, top + 6 + row, action, on_black(white))
   }
 
-  for row, line in advice.lines() { frame.put(left, top + 13 + row, line, on_black(gray)) }
-  frame.put_row(left, top + 22, palette.key_hints([("Space", "go to the desk"), ("Q", "quit")]))
+  for row, line in advice.lines() { frame.put(left, top + 14 + row, line, on_black(gray)) }
+  frame.put_row(left, top + 23, palette.key_hints([("Space", "go to the desk"), ("Q", "quit")]))
 }

@@ -1,12 +1,12 @@
 // The dispatcher's desk: the clock and the weather, the gauges, the map, the news and the keys.
 import extra/tui { Color, Frame, Run }
-import ./app { App }
+import ./app { App, Snapshot }
 import ./frequency
 import ./gauges
 import ./island { Line }
 import ./journal { Event }
 import ./map
-import ./night { Night }
+import ./night { Night, Refusal }
 import ./palette { amber, cyan, gray, on_black, plate, red, white }
 import ./terrain
 import ./units { clock_text, dawn, megawatts }
@@ -21,34 +21,56 @@ pub const min_rows = map_top + terrain.chart_rows + news_rows + 1
 pub fn draw(edit frame: Frame, app: App) {
   require frame.columns >= min_columns and frame.rows >= min_rows
 
+  draw_night(edit frame, app.night, app.refusal())
+  pace = if app.is_paused { " PAUSED " } else if app.is_skipping { " SKIP » " } else { "" }
+  frame.put(frame.columns - pace.char_count(), 0, pace, plate(cyan))
+  frame.put_row(0, frame.rows - 1, palette.key_hints(keys))
+}
+
+// The mark goes on the map's top row, which has only scenery.
+pub fn draw_past(edit frame: Frame, then: Snapshot) {
+  require frame.columns >= min_columns and frame.rows >= min_rows
+
+  draw_night(edit frame, then.night, then.refusal())
+  mark = "LOOKING BACK"
+  banner = mark.pad_start((frame.columns + mark.size) / 2).pad_end(frame.columns)
+  frame.put(0, map_top, banner, plate(cyan))
+  frame.put_row(0, frame.rows - 1, palette.key_hints(look_back_keys))
+}
+
+fn draw_night(edit frame: Frame, night: Night, refusal: Refusal?) {
   palette.clear(edit frame)
-  draw_header(edit frame, app)
+  draw_header(edit frame, night)
 
   var dials = Frame((frame.columns, gauges.rows))
-  gauges.draw(edit dials, app.night.grid)
+  gauges.draw(edit dials, night.grid)
   frame.put_frame(0, 1, dials)
 
   news_top = frame.rows - 1 - news_rows
   var chart = Frame((frame.columns, news_top - map_top))
-  map.draw(edit chart, app.night)
+  map.draw(edit chart, night)
   frame.put_frame(0, map_top, chart)
 
-  for row, item in news(app) { frame.put(0, news_top + row, " {item.text} ", item.style) }
-  frame.put_row(0, frame.rows - 1, palette.key_hints(keys))
+  for row, item in news(night, refusal) {
+    frame.put(0, news_top + row, " {item.text} ", item.style)
+  }
 }
 
+// These fill the smallest screen's row.
 const keys = [
   ("↑↓", "steam"),
-  ("N S", "diesels"),
-  ("1-6", "towns"),
-  ("A-M", "lines"),
+  ("N S", "diesel"),
+  ("1-6", "town"),
+  ("A-M", "line"),
   ("Space", "pause"),
   ("Tab", "skip"),
+  ("Z", "back"),
   ("?", "help"),
 ]
 
-fn draw_header(edit frame: Frame, app: App) {
-  night = app.night
+const look_back_keys = [("←→", "minute"), ("PgUp PgDn", "ten"), ("Esc Z Q", "return")]
+
+fn draw_header(edit frame: Frame, night: Night) {
   frame.put(0, 0, " {clock_text(night.tick)} ", plate(white))
   speed = night.storm.speed_at(night.tick)
   frame.put(
@@ -66,14 +88,11 @@ fn draw_header(edit frame: Frame, app: App) {
       plate(amber),
     )
   }
-
-  pace = if app.is_paused { " PAUSED " } else if app.is_skipping { " SKIP » " } else { "" }
-  frame.put(frame.columns - pace.char_count(), 0, pace, plate(cyan))
 }
 
 // The latest events, and below them whatever needs attention now, which crowds them out.
-fn news(app: App) -> List<Run> {
-  var items = app.night.journal.entries.filter_map(entry => {
+fn news(night: Night, refusal: Refusal?) -> List<Run> {
+  var items = night.journal.entries.filter_map(entry => {
     color = try news_color(entry.event)
     Run {
       text: "{clock_text(entry.tick)} {wording.event_text(entry.event)}",
@@ -81,11 +100,11 @@ fn news(app: App) -> List<Run> {
     }
   })
 
-  if app.refusal() is some(refusal) {
-    items.push(Run { text: wording.refusal_text(refusal), style: plate(amber) })
+  if refusal is some(reason) {
+    items.push(Run { text: wording.refusal_text(reason), style: plate(amber) })
   }
 
-  for alarm in [frequency_alarm(app.night), overload_alarm(app.night)] {
+  for alarm in [frequency_alarm(night), overload_alarm(night)] {
     if alarm is some(text) { items.push(Run { text, style: plate(red) }) }
   }
 

@@ -51,3 +51,17 @@ pub fn some_order(edit rng: random.Rng) -> Order {
 
   choices[rng.below(choices.size)]
 }
+
+// A Night has no `==`, since its relays keep a record for the prover. A relay's heat shows in how
+// long it would bear the least overload.
+pub fn expect_same_night(a: Night, b: Night) {
+  expect a.tick == b.tick and a.storm == b.storm and a.demand == b.demand and a.grid == b.grid
+  expect a.steam == b.steam and a.wind == b.wind and a.diesels == b.diesels
+  expect a.journal.entries == b.journal.entries
+  expect Town.all.all(town => a.is_lit(town) == b.is_lit(town))
+  for at, line in Line.all {
+    (one, other) = (a.circuits[at], b.circuits[at])
+    expect one.state == other.state and one.relay.overloaded_ticks == other.relay.overloaded_ticks
+    expect one.relay.ticks_left(line.rating + 1) == other.relay.ticks_left(line.rating + 1)
+  }
+}

@@ -6,6 +6,7 @@ import ./briefing
 import ./debrief
 import ./desk { min_columns, min_rows }
 import ./island { Line, Town }
+import ./look_back { LookBack }
 import ./night { Order }
 import ./palette
 import ./units { tick_period }
@@ -19,6 +20,10 @@ pub fn show(edit app: App) {
       on_key(key => if key is :char('q') { ui.quit() })
       return
     }
+
+    // This goes first, so that it gets the keys. The screen is still drawn below it, or the report
+    // would forget how far it was scrolled.
+    if app.look_back is some(look) { show_look_back(edit app, look) }
 
     match app.screen {
       :briefing => show_briefing(edit app)
@@ -44,6 +49,7 @@ fn show_map(edit app: App) {
   on_key(key => match key {
     :char(' ' | 'p') => app.toggle_pause()
     :tab => app.toggle_skip()
+    :char('z') => app.open_look_back()
     :char('?') => app.screen = :briefing
     :char('q' | 'r') | :escape => app.screen = :leaving
     else => if order_for(key) is some(order) { app.order(order) }
@@ -63,6 +69,21 @@ fn order_for(key: Key) -> Order? {
     :char(letter) => :switch_line(try Line.from_name("{letter}"))
     else => none
   }
+}
+
+fn show_look_back(edit app: App, shown: LookBack) {
+  ui.overlay(:top_left, width: :fill, height: :fill, () => {
+    ui.canvas((edit frame) => desk.draw_past(edit frame, app.snapshot(shown.minute).value))
+  })
+
+  on_key(key => match key {
+    :left => app.move_look_back((edit look) => look.step(-1))
+    :right => app.move_look_back((edit look) => look.step(1))
+    :page_up => app.move_look_back((edit look) => look.step(-10))
+    :page_down => app.move_look_back((edit look) => look.step(10))
+    :char('z' | 'q') | :escape => app.close_look_back()
+    else => {}
+  })
 }
 
 // Q is next to keys that are pressed in a hurry, so it asks first.
@@ -87,6 +108,7 @@ fn show_leaving(edit app: App) {
 // harm.
 const debrief_keys = [
   ("↑↓ PgUp PgDn", "scroll"),
+  ("Z", "look back"),
   ("R", "retry this storm"),
   ("T", "try another"),
   ("Q", "quit"),
@@ -99,6 +121,7 @@ fn show_debrief(edit app: App, page: Frozen<List<debrief.Row>>, columns: Int, ro
   })
 
   black_row(palette.key_hints(debrief_keys), margin - 1)
+  if is_letter_pressed('z') { app.open_look_back() }
   if is_letter_pressed('r') { app.retry() }
   if is_letter_pressed('t') { app.next_storm() }
   if is_letter_pressed('q') { ui.quit() }

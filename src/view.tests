@@ -1,3 +1,4 @@
+import ./scenes { expect_same_night }
 import ./storm { StormNumber }
 import ./units { minutes }
 
@@ -197,4 +198,121 @@ test "a line that trips has had its countdown on the screen for 12 seconds" {
   }
 
   expect trips > 0
+}
+
+const left = "\x1b[D"
+const right = "\x1b[C"
+const up = "\x1b[A"
+const page_up = "\x1b[5~"
+const page_down = "\x1b[6~"
+const escape = "\x1b"
+
+// Whether that's the minute that is being looked back at.
+fn Sitting.looks_at(edit self, time: Str) -> Bool {
+  screen = @screen()
+  screen.contains("LOOKING BACK") and screen.starts_with(" {time} ")
+}
+
+test "the briefing and the key hints tell of Z, and a look back lists its own keys" {
+  var game = Sitting()
+  expect game.screen().contains("Z      Look back") and game.screen().contains("go to the desk")
+  game.press(" ")
+  expect game.screen().contains("Z back  ? help")
+  game.press("z")
+  expect game.screen().contains("←→ minute  PgUp PgDn ten") and game.screen().contains("Z Q return")
+  expect not game.screen().contains("Space")
+  game.press("zqw")
+  expect game.screen().contains("Z look back") and game.screen().contains("Q quit")
+}
+
+test "a look back opens at the current minute, and stops at the ends" {
+  var game = Sitting(7)
+  game.press(" ")
+  game.wait(12750ms)
+  game.press("Z")
+  expect game.looks_at("00:12")
+  for (key, time) in [
+    (right, "00:12"),
+    (left, "00:11"),
+    (page_up, "00:01"),
+    (page_up, "00:00"),
+    (left, "00:00"),
+    (right, "00:01"),
+    (page_down, "00:11"),
+    (page_down, "00:12"),
+  ] {
+    game.press(key)
+    expect game.looks_at(time)
+  }
+}
+
+test "a look back stops the clock, takes no orders, and returns to a paused desk" {
+  var game = Sitting(7)
+  game.press(" 4")
+  game.wait(2250ms)
+  game.press("\t")
+  night = copy game.app.night
+  game.press("z" + left)
+  screen = game.screen()
+  game.press("ns1a+ p\t?rt" + up)
+  game.wait(5s)
+  expect game.screen() == screen
+  game.press(each(escape, "z", "q", "Q"))
+  game.wait(5s)
+  expect_same_night(game.app.night, night)
+  expect game.app.screen is :map and not game.session.has_quit()
+  expect game.screen().contains("PAUSED") and not game.screen().contains("LOOKING BACK")
+  game.press(" ")
+  game.wait(1s)
+  expect game.app.night.tick == night.tick + minutes(1)
+}
+
+test "a look back returns to the report, scrolled as it was" {
+  var game = Sitting(7)
+  game.press(" 1122334455qw")
+  top = game.screen()
+  game.press(page_down)
+  scrolled = game.screen()
+  expect scrolled != top
+
+  // The last two are PgUp with Shift, and with Ctrl.
+  game.press("zrt" + page_down.repeat(40) + up + "\x1b[H\x1b[5;2~\x1b[5;5~")
+  expect game.looks_at("05:59")
+  game.press(each(escape, "z", "q"))
+  expect game.screen() == scrolled and not game.session.has_quit()
+}
+
+// Without the keys, and the map's first and last rows, which have only scenery.
+fn desk_rows(screen: Text) -> List<Text> {
+  rows = screen.lines().map(row => Text(row))
+  rows[..4] + rows[5..rows.size - 5] + rows[rows.size - 4..rows.size - 1]
+}
+
+// This has a starting diesel, refusals, countdowns, a trip and a collapse.
+test "each minute is shown as it was on the screen, before the orders that were given in it" {
+  var game = Sitting(7), seen = List<List<Text>>()
+  game.session.resize(each((80, 24), (101, 31)))
+  game.press(" ")
+  for minute in 0..50 {
+    seen.push(desk_rows(game.screen()))
+    game.press(match minute {
+      0 => "n"
+      2 => "gm6"
+      8 => "ne"
+      10 | 49 => "6"
+      else => ""
+    })
+
+    game.wait(1s)
+  }
+
+  game.press("z")
+  for rows in reverse seen {
+    game.press(left)
+    expect desk_rows(game.screen()) == rows
+  }
+
+  for text in ["ready 3s", "No power reaches", "trips in", "tripped", "collapsed"] {
+    expect seen.any(rows => rows.join("\n").contains(text))
+  }
 }
