@@ -111,7 +111,9 @@ pub fn App.snapshot(self, minute: Size) -> Frozen<Snapshot> { @past[minute] }
 
 pub fn App.open_look_back(edit self) {
   (@is_paused, @is_skipping) = (true, false)
-  @look_back = LookBack(@past.size - 1)
+  var look = LookBack(@past.size - 1, Report(@night.journal.entries).blackouts)
+  if @night.is_over() { look.to_worst_lead_up() }
+  @look_back = look
 }
 
 pub fn App.move_look_back(edit self, move: fn(edit LookBack)) {

@@ -1,5 +1,6 @@
 // The dispatcher's desk: the clock and the weather, the gauges, the map, the news and the keys.
 import extra/tui { Color, Frame, Run }
+import unicode/wrapping
 import ./app { App, Snapshot }
 import ./frequency
 import ./gauges
@@ -8,6 +9,7 @@ import ./journal { Event }
 import ./map
 import ./night { Night, Refusal }
 import ./palette { amber, cyan, gray, on_black, plate, red, white }
+import ./report { Blackout }
 import ./terrain
 import ./units { clock_text, dawn, megawatts }
 import ./wording { countdown }
@@ -27,8 +29,9 @@ pub fn draw(edit frame: Frame, app: App) {
   frame.put_row(0, frame.rows - 1, palette.key_hints(keys))
 }
 
-// The mark goes on the map's top row, which has only scenery.
-pub fn draw_past(edit frame: Frame, then: Snapshot) {
+// The mark and the blackouts that are coming go on the map's first and last rows, which have only
+// scenery.
+pub fn draw_past(edit frame: Frame, then: Snapshot, coming: [Blackout]) {
   require frame.columns >= min_columns and frame.rows >= min_rows
 
   draw_night(edit frame, then.night, then.refusal())
@@ -36,6 +39,13 @@ pub fn draw_past(edit frame: Frame, then: Snapshot) {
   banner = mark.pad_start((frame.columns + mark.size) / 2).pad_end(frame.columns)
   frame.put(0, map_top, banner, plate(cyan))
   frame.put_row(0, frame.rows - 1, palette.key_hints(look_back_keys))
+  if coming.is_empty() { return }
+
+  // Only midnight's notice can take more than a row, and then there's no news for it to cover.
+  notice = wording.lead_up_text(coming)
+  for row, text in wrapping.at_spaces(notice, F64(frame.columns - 2), part => F64(part.size)) {
+    frame.put(0, frame.rows - 2 - news_rows + row, " {text} ", plate(cyan))
+  }
 }
 
 fn draw_night(edit frame: Frame, night: Night, refusal: Refusal?) {
@@ -68,7 +78,12 @@ const keys = [
   ("?", "help"),
 ]
 
-const look_back_keys = [("←→", "minute"), ("PgUp PgDn", "ten"), ("Esc Z Q", "return")]
+const look_back_keys = [
+  ("←→", "minute"),
+  ("PgUp PgDn", "ten"),
+  ("[ ]", "lead-up"),
+  ("Esc Z Q", "return"),
+]
 
 fn draw_header(edit frame: Frame, night: Night) {
   frame.put(0, 0, " {clock_text(night.tick)} ", plate(white))

@@ -73,7 +73,9 @@ fn order_for(key: Key) -> Order? {
 
 fn show_look_back(edit app: App, shown: LookBack) {
   ui.overlay(:top_left, width: :fill, height: :fill, () => {
-    ui.canvas((edit frame) => desk.draw_past(edit frame, app.snapshot(shown.minute).value))
+    ui.canvas(
+      (edit frame) => desk.draw_past(edit frame, app.snapshot(shown.minute).value, shown.coming())
+    )
   })
 
   on_key(key => match key {
@@ -81,6 +83,8 @@ fn show_look_back(edit app: App, shown: LookBack) {
     :right => app.move_look_back((edit look) => look.step(1))
     :page_up => app.move_look_back((edit look) => look.step(-10))
     :page_down => app.move_look_back((edit look) => look.step(10))
+    :char('[') => app.move_look_back((edit look) => look.to_earlier_lead_up())
+    :char(']') => app.move_look_back((edit look) => look.to_later_lead_up())
     :char('z' | 'q') | :escape => app.close_look_back()
     else => {}
   })

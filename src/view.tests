@@ -316,3 +316,96 @@ test "each minute is shown as it was on the screen, before the orders that were 
     expect seen.any(rows => rows.join("\n").contains(text))
   }
 }
+
+fn Sitting.shows(edit self, texts: [Str]) -> Bool {
+  screen = @screen()
+  texts.all(text => screen.contains(text))
+}
+
+const all_towns = "Northwick, Old Town, Highfield, Harbor, Sandend, Hospital"
+
+test "from the report, a look back opens at the lead-up to the collapse" {
+  var game = Sitting(7)
+  game.press(" qw")
+  report = game.screen()
+  expect game.shows(["{all_towns}: dark from 01:06", "18.5%"])
+  game.press("z")
+  screen = game.screen()
+  expect game.looks_at("00:46")
+  expect game.shows(["{all_towns} go dark at 01:06", "Wind farm stops in 3s", "C tree", "B→97%"])
+  expect not screen.contains("NO POWER") and not screen.contains("OFF")
+  game.press("n1 ")
+  expect game.screen() == screen
+  game.press(page_up.repeat(4))
+  expect game.looks_at("00:06") and not game.screen().contains("dark")
+  game.press(page_up)
+  expect game.looks_at("00:00")
+  game.press(page_down.repeat(50))
+  expect game.looks_at("05:59")
+  game.press(escape)
+  expect game.screen() == report
+}
+
+test "the brackets jump among the lead-ups" {
+  var game = Sitting(746)
+  game.press(" 1" + up + up + "qwz")
+  expect game.looks_at("00:52") and game.shows(["Hospital go dark at 01:12"])
+  for _ in 0..2 {
+    game.press("]")
+    expect game.looks_at("01:09") and game.shows([" Old Town, Harbor go dark at 01:29"])
+  }
+
+  game.press("[")
+  expect game.looks_at("00:52")
+  game.press("[")
+  expect game.looks_at("00:00") and game.shows(["Northwick goes dark at 00:00", "set at 20"])
+  expect not game.screen().contains("OFF")
+}
+
+test "from the desk, the lead-ups are those of the blackouts so far" {
+  var game = Sitting(7)
+  game.press(" ")
+  game.wait(25s)
+  game.press("4z")
+  expect game.looks_at("00:25")
+  game.press("[]")
+  expect game.looks_at("00:05") and game.shows(["Harbor goes dark at 00:25"])
+}
+
+test "midnight's lead-up tells of each blackout in the first 20 minutes" {
+  var game = Sitting(7)
+  game.press(" 4444")
+  game.wait(2s)
+  game.press("5144")
+  game.press("z[")
+  expect game.shows(["Harbor goes dark at 00:00 and 00:02; Northwick, Sandend at 00:02"])
+}
+
+test "midnight's lead-up fits, though every town goes dark again and again" {
+  var game = Sitting(7)
+  count = each(3, 4, 15)
+  game.press(" ")
+  for minute in 0..count + 5 {
+    for at, town in Town.all {
+      if at <= minute < at + count { game.press("{town.key}{town.key}") }
+    }
+
+    game.wait(1s)
+  }
+
+  game.press("z[")
+  rows = game.screen().lines().map(row => Text(row))
+  notice = rows[19..23].join(" ").replace(" goes dark", "").words().list().join(" ")
+  for at, town in Town.all {
+    times = [at, at + 1, at + count - 1].map(minute => "00:{minute.zero_pad(2)}")
+    told = if count == 3 {
+      "at {times.join(" and ")}"
+    } else {
+      "repeatedly from {times[0]} to {times[2]}"
+    }
+
+    expect notice.contains("{town.title} {told}")
+  }
+
+  expect rows[23].starts_with(" ←→ minute") and rows[23].trim().ends_with("return")
+}

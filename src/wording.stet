@@ -4,7 +4,8 @@ import ./grid { towns_in }
 import ./journal { DarkReason, Entry, Event, Remedy, StopReason }
 import ./network { Piece }
 import ./night { Refusal }
-import ./units { megawatts, minutes, span_text, whole_minutes }
+import ./report { Blackout }
+import ./units { clock_text, megawatts, minutes, span_text, whole_minutes }
 
 pub fn event_text(event: Event) -> Text {
   match event {
@@ -89,6 +90,37 @@ pub fn remedy_text(remedy: Remedy) -> Text {
     :less_steam => "less steam sooner"
     :cut_off(town) => "cutting off {town.title}"
   }
+}
+
+// Who goes dark, and when. Towns that do so in the same minutes are named together.
+pub fn lead_up_text(coming: [Blackout]) -> Text {
+  var towns_by_times = Map<Text, List<Town>>()
+  for town, blackouts in coming.group_by(blackout => blackout.town) {
+    towns_by_times.get_or_insert(start_times(blackouts), []).push(town)
+  }
+
+  var clauses = List<Text>()
+  for times, towns in towns_by_times {
+    verb = if not clauses.is_empty() {
+      ""
+    } else if towns.size == 1 {
+      " goes dark"
+    } else {
+      " go dark"
+    }
+
+    clauses.push("{town_names(towns.sorted_by(town => town.key))}{verb} {times}")
+  }
+
+  clauses.join("; ")
+}
+
+// Midnight is the lead-up to 21 minutes, and there's no room to list them all for every town.
+fn start_times(blackouts: [Blackout]) -> Text {
+  var times = blackouts.map(blackout => clock_text(blackout.start))
+  times.dedup()
+  if times.size <= 3 { return "at {times.join(" and ")}" }
+  "repeatedly from {times[0]} to {times[times.size - 1]}"
 }
 
 // A wait, in seconds of play.
