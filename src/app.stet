@@ -1,5 +1,5 @@
 // A sitting at the game: the night that's being played, its past, and whether its clock runs.
-import ./debrief { Row }
+import ./debrief { Practice, Row }
 import ./island { Line }
 import ./look_back { LookBack }
 import ./night { Night, Order, Refusal }
@@ -28,7 +28,9 @@ pub type App {
   pub readonly is_skipping: Bool = false,
   // The last order, if it was refused, and the tick in which that happened.
   refused: (Refusal, Int)? = none,
-  // Of the nights that were finished before this one.
+  // This is none for an ordinary night.
+  practice: Practice? = none,
+  // Of the ordinary nights that have reached dawn.
   best_scores: Map<StormNumber, Score> = Map(),
 }
 
@@ -74,10 +76,20 @@ pub fn App.beat(edit self) {
 fn App.advance(edit self) {
   @night.advance()
   if @night.is_over() {
-    @screen = :debrief(Frozen.of(debrief.rows(@night, @best_scores.get(@night.storm.number))))
+    @end_night()
   } else if @night.tick % ticks_per_minute == 0 {
     @past.push(Frozen.of(Snapshot { night: @night, refused: @refused }))
   }
+}
+
+fn App.end_night(edit self) {
+  number = @night.storm.number
+  @screen = :debrief(Frozen.of(debrief.rows(@night, @best_scores.get(number), @practice)))
+  if @practice is not none { return }
+
+  score = Report(@night.journal.entries).score()
+  edit best = @best_scores.get_or_insert(number, score)
+  if score > best { best = score }
 }
 
 // This changes with each event, and when a squall is forecast or passes.
@@ -93,12 +105,6 @@ pub fn App.retry(edit self) { @begin(@night.storm.number) }
 pub fn App.next_storm(edit self) { @begin(@night.storm.number % storm.max_number + 1) }
 
 fn App.begin(edit self, number: StormNumber) {
-  if @night.is_over() {
-    score = Report(@night.journal.entries).score()
-    edit best = @best_scores.get_or_insert(@night.storm.number, score)
-    if score > best { best = score }
-  }
-
   self = App { ..App(number), screen: :map, best_scores: @best_scores }
 }
 
@@ -122,3 +128,18 @@ pub fn App.move_look_back(edit self, move: fn(edit LookBack)) {
 }
 
 pub fn App.close_look_back(edit self) { @look_back = none }
+
+// Goes on duty at that minute, and drops all that came later.
+pub fn App.take_over(edit self, minute: Size) {
+  require minute < @past.size
+
+  if minute == 0 {
+    @retry()
+  } else {
+    @practice = Practice { takeovers: (@practice?.takeovers else 0) + 1 }
+    @past.truncate(minute + 1)
+    (@night, @refused) = (@past[minute].night, @past[minute].refused)
+  }
+
+  (@screen, @look_back, @is_paused, @is_skipping) = (:map, none, true, false)
+}

@@ -16,7 +16,7 @@ const controls = [
   ("A-M", "Reclose a line, or open it. None recloses by itself."),
   ("Space", "Pause to think. Your orders still work."),
   ("Tab", "Skip ahead until something happens. A minute is usually a second."),
-  ("Z", "Look back through the night."),
+  ("Z", "Look back through the night, and take over from any minute."),
 ]
 
 const advice = """

@@ -14,16 +14,19 @@ pub type Row = List<Run>
 // This leaves room on the smallest screen for a margin and a scroll bar.
 pub const columns = 77
 
+// A night with a takeover.
+pub data Practice { takeovers: Int }
+
 // `best` is the best of the earlier tries at this storm.
-pub fn rows(night: Night, best: Score?) -> List<Row> {
+pub fn rows(night: Night, best: Score?, practice: Practice? = none) -> List<Row> {
   facts = Report(night.journal.entries)
-  summary(night, facts, best) + town_table(facts) + stories(night.journal, facts)
+  summary(night, facts, best, practice) + town_table(facts) + stories(night.journal, facts)
 }
 
 fn run(text: Str, color: Color = white) -> Run { Run { text, style: on_black(color) } }
 fn heading(text: Str) -> Run { Run { text: " {text} ", style: plate(lamplight) } }
 
-fn summary(night: Night, facts: Report, best: Score?) -> List<Row> {
+fn summary(night: Night, facts: Report, best: Score?, practice: Practice?) -> List<Row> {
   score = facts.score()
   hospital = if score.kept_hospital {
     run("The hospital stayed lit.", green)
@@ -37,7 +40,10 @@ fn summary(night: Night, facts: Report, best: Score?) -> List<Row> {
     [hospital, run(" {verdict(score.kept_hospital, score.lit_share)}")],
     [run("Islanders had power for {percent(score)} of the night.")],
   ]
-  if best is some(earlier) {
+  if practice is some(tries) {
+    times = if tries.takeovers == 1 { "once" } else { "{tries.takeovers} times" }
+    page.push([run("Practice: you went back {times}", gray)])
+  } else if best is some(earlier) {
     comparison = if score > earlier { "That beats your best" } else { "Your best is still" }
     fate = if earlier.kept_hospital { "with" } else { "without" }
     page.push([run("{comparison} {percent(earlier)}, {fate} the hospital.", gray)])

@@ -82,6 +82,7 @@ const look_back_keys = [
   ("←→", "minute"),
   ("PgUp PgDn", "ten"),
   ("[ ]", "lead-up"),
+  ("Enter", "take over"),
   ("Esc Z Q", "return"),
 ]
 

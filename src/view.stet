@@ -85,6 +85,7 @@ fn show_look_back(edit app: App, shown: LookBack) {
     :page_down => app.move_look_back((edit look) => look.step(10))
     :char('[') => app.move_look_back((edit look) => look.to_earlier_lead_up())
     :char(']') => app.move_look_back((edit look) => look.to_later_lead_up())
+    :enter => app.take_over(shown.minute)
     :char('z' | 'q') | :escape => app.close_look_back()
     else => {}
   })
