@@ -136,7 +136,10 @@ pub fn App.take_over(edit self, minute: Size) {
   if minute == 0 {
     @retry()
   } else {
-    @practice = Practice { takeovers: (@practice?.takeovers else 0) + 1 }
+    var practice = @practice else Practice {}
+    practice.takeovers += 1
+    if @night.is_over() { practice.before = Frozen.of(Report(@night.journal.entries)) }
+    @practice = practice
     @past.truncate(minute + 1)
     (@night, @refused) = (@past[minute].night, @past[minute].refused)
   }

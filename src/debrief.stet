@@ -14,8 +14,8 @@ pub type Row = List<Run>
 // This leaves room on the smallest screen for a margin and a scroll bar.
 pub const columns = 77
 
-// A night with a takeover.
-pub data Practice { takeovers: Int }
+// A night with a takeover. `before` is the last dawn report that the player took over from.
+pub data Practice { takeovers: Int = 0, before: Frozen<Report>? = none }
 
 // `best` is the best of the earlier tries at this storm.
 pub fn rows(night: Night, best: Score?, practice: Practice? = none) -> List<Row> {
@@ -43,12 +43,26 @@ fn summary(night: Night, facts: Report, best: Score?, practice: Practice?) -> Li
   if practice is some(tries) {
     times = if tries.takeovers == 1 { "once" } else { "{tries.takeovers} times" }
     page.push([run("Practice: you went back {times}", gray)])
+    if tries.before is some(before) { page += changes(before.value, facts) }
   } else if best is some(earlier) {
     comparison = if score > earlier { "That beats your best" } else { "Your best is still" }
-    fate = if earlier.kept_hospital { "with" } else { "without" }
-    page.push([run("{comparison} {percent(earlier)}, {fate} the hospital.", gray)])
+    page.push([run("{comparison} {score_text(earlier)}.", gray)])
   }
 
+  page
+}
+
+fn changes(before: Report, after: Report) -> List<Row> {
+  var page = List<Row>()
+  for town in Town.all {
+    (was, now) = (dark_time(before, town), dark_time(after, town))
+    if was != now {
+      page.push([run("  {town.title}: time in the dark went from {was} to {now}")])
+    }
+  }
+
+  if page.is_empty() { page.push([run("  No town's time in the dark differs.")]) }
+  page.insert(0, [run("Before you went back: {score_text(before.score())}.", gray)])
   page
 }
 
@@ -61,6 +75,15 @@ table verdict(kept_hospital: Bool, lit_share: Int) -> Str {
 
 fn percent(score: Score) -> Text { "{score.lit_share / 10}.{score.lit_share % 10}%" }
 
+fn score_text(score: Score) -> Text {
+  fate = if score.kept_hospital { "with" } else { "without" }
+  "{percent(score)}, {fate} the hospital"
+}
+
+fn dark_time(facts: Report, town: Town) -> Text {
+  if facts.stayed_lit(town) { "never" } else { span_text(facts.dark_ticks(town)) }
+}
+
 const ticks_per_cell = minutes(10)
 
 fn town_table(facts: Report) -> List<Row> {
@@ -71,7 +94,7 @@ fn town_table(facts: Report) -> List<Row> {
 
   var page: List<Row> = [[], [run("Town       People   In the dark   {scale}dawn", gray)]]
   for town in Town.all {
-    time = if facts.stayed_lit(town) { "never" } else { span_text(facts.dark_ticks(town)) }
+    time = dark_time(facts, town)
     var row: Row = [
       run(
         "{town.title.pad_end(11)}{town.people.with_commas().pad_start(6)}{time.pad_start(14)}   "

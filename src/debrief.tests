@@ -328,3 +328,29 @@ test "a story runs forward, and a steam order in it was complete before its next
     }
   }
 }
+
+test "a comparison lists just the towns whose printed times differ" {
+  (before, after) = (
+    report_of([(:northwick, 1), (:old_town, 4), (:sandend, 8)]),
+    report_of([(:northwick, 4), (:old_town, 5), (:hospital, 0)]),
+  )
+  expect changes(before, after).map(row => row[0].text) == [
+    "Before you went back: 99.8%, with the hospital.",
+    "  Old Town: time in the dark went from 1 min to 2 min",
+    "  Sandend: time in the dark went from 2 min to never",
+    "  Hospital: time in the dark went from never to a moment",
+  ]
+}
+
+// Each of these towns is dark for that many ticks.
+fn report_of(spans: [(Town, Int)]) -> Report {
+  Report {
+    blackouts: spans.map(((town, end)) => Blackout {
+      town,
+      reason: :cut_off,
+      entry: 0,
+      start: 0,
+      end,
+    }),
+  }
+}

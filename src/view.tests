@@ -419,6 +419,11 @@ test "a takeover undoes a collapse, and its practice night isn't the best" {
   game.press("nsqw")
   expect game.shows(["power for 50.3%", "Practice: you went back once"])
   expect not game.screen().contains("best")
+  expect game.shows(["Before you went back: 18.5%, without the hospital."])
+  for town in Town.all {
+    expect game.shows(["{town.title}: time in the dark went from 4 h 54 min to 2 h 59 min"])
+  }
+
   page = game.whole_report()
   expect page.contains("{all_towns}: dark from 03:01") and not page.contains("01:06")
   expect page.contains("02:54  North diesel ran out")
@@ -446,7 +451,7 @@ test "a countdown carries on after a takeover, and the warning before it counts"
     == looked_at.map(row => Text(row.trim()))
   game.press("qw")
   expect game.whole_report().contains("01:12  Line L tripped after 13 min overloaded")
-  expect game.shows(["power for 18.7%"])
+  expect game.shows(["power for 18.7%", "went back: 18.7%", "No town's time in the dark differs."])
 }
 
 test "a takeover drops the later orders, from the night and from the next look back" {
@@ -507,4 +512,19 @@ test "a takeover at the last minute still reaches dawn" {
   game.press(" qwz" + page_down.repeat(32) + "\r ")
   game.wait(1s)
   expect game.shows(["Dawn report", "power for 18.5%", "Practice: you went back once"])
+}
+
+test "a report is compared with the last one that was taken over from, until a fresh start" {
+  var game = Sitting(7)
+  game.press(" qwz\r4 ")
+  game.wait(tick_period)
+  game.press("z\rnsqw")
+  expect game.shows(["went back 2 times", "Before you went back: 18.5%"])
+  game.press("z" + page_up.repeat(20) + right + "\rqw")
+  expect game.shows(["power for 18.5%", "went back 3 times", "Before you went back: 50.3%"])
+
+  game.press(each("r", "t", "z\rqr", "z" + page_up.repeat(5) + "\r "))
+  game.wait(1s)
+  game.press("z\rqw")
+  expect game.shows(["Practice: you went back once"]) and not game.shows(["Before you"])
 }
