@@ -1,0 +1,124 @@
+// Checks sittings with takeovers against a slow model, which keeps only the orders, and plays them
+// again from midnight.
+import random
+import ./playthrough
+import ./scenes { expect_same_night, some_order }
+import ./units { dawn }
+
+// The night as the clock turns to that tick, with each earlier tick shown to `watch`.
+fn straight_through(
+  number: StormNumber,
+  orders: [(Int, Order)],
+  until: Int,
+  watch: fn(Night),
+) -> Night {
+  var night = Night(Storm(number))
+  while night.tick < until {
+    watch(night)
+    for (tick, order) in orders {
+      if tick == night.tick {
+        night.obey(order) catch _ {}
+      }
+    }
+
+    night.advance()
+  }
+
+  night
+}
+
+// Plays until that tick or a little after, by rules of thumb, with slips and skips.
+fn play(edit app: App, edit orders: List<(Int, Order)>, edit rng: random.Rng, until: Int) {
+  while app.night.tick < until {
+    order: Order? = match rng.below(30) {
+      0 => some_order(edit rng)
+      1..=4 => playthrough.next_order(app.night)
+      else => none
+    }
+
+    if order is some(given) {
+      orders.push((app.night.tick, given))
+      app.order(given)
+    } else {
+      if app.is_paused or rng.below(50) == 0 { app.toggle_skip() }
+      app.beat()
+    }
+  }
+}
+
+test "after any takeovers, the night and its past are those of the orders that were kept" (
+  number: StormNumber,
+) {
+  var app = App(number), orders = List<(Int, Order)>(), rng = random.new(number)
+  app.screen = :map
+  for _ in 0..3 {
+    until = if rng.below(3) == 0 { dawn } else { rng.between(app.night.tick, dawn) }
+    play(edit app, edit orders, edit rng, until)
+    app.open_look_back()
+    minute = rng.between(0, min(app.night.tick / 4, 359))
+    app.take_over(minute)
+    orders.retain(((tick, _)) => tick < minute * 4)
+    expect_same_night(app.night, straight_through(number, orders, minute * 4, _ => {}))
+  }
+
+  play(edit app, edit orders, edit rng, dawn)
+  expect app.past.size == 360
+  straight = straight_through(number, orders, dawn, night => if night.tick % 4 == 0 {
+    expect_same_night(app.snapshot(night.tick / 4).night, night)
+  })
+
+  expect_same_night(app.night, straight)
+  :debrief(page) = app.screen else panic("there's no report")
+  expect stories(page.value) == stories(debrief.rows(straight, none))
+}
+
+// The page from the table of towns on.
+fn stories(page: [Row]) -> List<Row> {
+  top = page.find_where(row => row.first() is some(run) and run.text.starts_with("Town "))
+    else panic("there's no table")
+  page[top..]
+}
+
+test "a takeover brings back a refusal that was in the news then, and no later one" {
+  var app = App(7)
+  app.screen = :map
+  for _ in 0..minutes(2) { app.beat() }
+  for order in scenes.switching([:g, :m]) + [:switch_town(:hospital)] { app.order(order) }
+  for _ in 0..minutes(2) { app.beat() }
+  app.take_over(3)
+  expect app.refusal() == :no_supply(:hospital)
+  app.take_over(2)
+  expect app.refusal() is none
+}
+
+// Going back adds steam, and a cut costs light, so that scores differ both ways.
+type Move = walk_away | cut_old_town | go_back | go_back_to_midnight | retry | next_storm
+
+test "the best is the best of the nights that reached dawn with no takeover" (moves: List<Move>) {
+  var app = App(7), best = Map<StormNumber, Score>(), takeovers = 0
+  app.screen = :map
+  for move in moves.first_items(12) {
+    match move {
+      :cut_old_town => if not app.night.is_over() { app.order(:switch_town(:old_town)) }
+      :walk_away => {
+        app.walk_away()
+        number = app.night.storm.number
+        score = Report(app.night.journal.entries).score()
+        is_beaten = best.get(number) is some(earlier) and earlier > score
+        if takeovers == 0 and not is_beaten { best[number] = score }
+      }
+      :go_back => {
+        while app.night.tick < minutes(1) { app.advance() }
+        app.take_over(1)
+        app.order(:more_steam)
+        takeovers += 1
+      }
+      :go_back_to_midnight => app.take_over(0)
+      :retry => app.retry()
+      :next_storm => app.next_storm()
+    }
+
+    if move is :go_back_to_midnight | :retry | :next_storm { takeovers = 0 }
+    expect app.best_scores == best and (app.practice?.takeovers else 0) == takeovers
+  }
+}
