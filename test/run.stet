@@ -34,6 +34,17 @@ fn main() {
   // A key that's held down makes a thousand blackouts, and the report still has to come promptly.
   terminal.add(("1".repeat(2000) + "qw").bytes)
   wait_for(terminal, edit screen, "Harbor: dark from 00:00 to dawn")
+
+  // So does each step of a look back, from one end of that night to the other.
+  terminal.add("z".bytes)
+  wait_for(terminal, edit screen, "LOOKING BACK")
+  started = Clock.monotonic()
+  terminal.add(("\x1b[5~".repeat(36) + "\x1b[C".repeat(359) + "\r").bytes)
+  wait_for(terminal, edit screen, "PAUSED")
+  wait_for(terminal, edit screen, " 05:59 ")
+  if Clock.monotonic() - started > 396 * 50ms { panic("a step took over 50 ms") }
+  terminal.add(" ".bytes)
+  wait_for(terminal, edit screen, "No town's time in the dark differs.")
   terminal.add("q".bytes)
 
   // Read to the end, since it can't end while the terminal's buffer is full.
