@@ -33,6 +33,23 @@ pub type App {
   // Of the ordinary nights that have reached dawn.
   best_scores: Map<StormNumber, Score> = Map(),
 }
+  // The past has each minute so far, and nothing later.
+  claim @night.tick >= 0 and @past.size == min(@night.tick / 4, 359) + 1
+  claim every minute, then in @past { then.night.tick == minute * 4 }
+
+  // Only a takeover or a fresh start changes a minute once it has been kept.
+  claim every method except [take_over, retry, next_storm, begin] {
+    (old @past).size <= @past.size
+      and every minute, then in old @past { identical(@past[minute], then) }
+  }
+
+  // A best is set only at the dawn of an ordinary night, and practice lasts until a fresh start.
+  claim every method {
+    identical(@best_scores, old @best_scores) or (@night.is_over() and @practice is none)
+  }
+  claim every method {
+    (old @practice) is none or @practice is not none or @night.tick == 0
+  }
 
 pub fn App.new(number: StormNumber) -> App {
   midnight = Night(Storm(number))
@@ -74,6 +91,9 @@ pub fn App.beat(edit self) {
 }
 
 fn App.advance(edit self) {
+  // A minute is kept just as the clock turns to it.
+  claim if @past.size > (old @past).size { identical(@past[@past.size - 1].night, @night) }
+
   @night.advance()
   if @night.is_over() {
     @end_night()
@@ -83,6 +103,8 @@ fn App.advance(edit self) {
 }
 
 fn App.end_night(edit self) {
+  require @night.is_over()
+
   number = @night.storm.number
   @screen = :debrief(Frozen.of(debrief.rows(@night, @best_scores.get(number), @practice)))
   if @practice is not none { return }
@@ -115,7 +137,19 @@ pub fn App.walk_away(edit self) {
 
 pub fn App.snapshot(self, minute: Size) -> Frozen<Snapshot> { @past[minute] }
 
+// Whether nothing has changed since `before`, except the look back and the pace of the clock.
+spec fn App.only_looked(self, before: App) -> Bool {
+  identical(self, App {
+    ..before,
+    look_back: @look_back,
+    is_paused: @is_paused,
+    is_skipping: @is_skipping,
+  })
+}
+
 pub fn App.open_look_back(edit self) {
+  claim @only_looked(old self) and not @is_running()
+
   (@is_paused, @is_skipping) = (true, false)
   var look = LookBack(@past.size - 1, Report(@night.journal.entries).blackouts)
   if @night.is_over() { look.to_worst_lead_up() }
@@ -123,15 +157,30 @@ pub fn App.open_look_back(edit self) {
 }
 
 pub fn App.move_look_back(edit self, move: fn(edit LookBack)) {
+  claim identical(self, App { ..old self, look_back: @look_back })
+
   edit look = @look_back else panic("nobody is looking back")
   move(edit look)
 }
 
-pub fn App.close_look_back(edit self) { @look_back = none }
+pub fn App.close_look_back(edit self) {
+  claim identical(self, App { ..old self, look_back: none })
+
+  @look_back = none
+}
 
 // Goes on duty at that minute, and drops all that came later.
 pub fn App.take_over(edit self, minute: Size) {
   require minute < @past.size
+
+  claim @night.tick == minute * 4 and not @is_running()
+  claim (@practice is none) == (minute == 0)
+
+  // All of the night is as it was then, and so is its past.
+  claim if minute > 0 {
+    identical(@night, (old @past)[minute].night)
+      and every earlier, then in @past { identical(then, (old @past)[earlier]) }
+  }
 
   if minute == 0 {
     @retry()
