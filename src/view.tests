@@ -149,7 +149,7 @@ test "any keys can be pressed, on a screen of any size" (
   keys: List<u8>,
 ) {
   var game = Sitting(number)
-  choices = "abcdefghijklmnsrtqw0123456+-? \t".char_list()
+  choices = "abcdefghijklmnsrtqwz0123456+-?[] \t\r".char_list()
   for key in keys.first_items(40) {
     game.press("{choices[key % choices.size]}")
     game.wait(tick_period)
