@@ -1,11 +1,11 @@
 # Notes
 
 ## Open questions
-None.
+- Should double speed shorten the warning before a trip? The ticket has waits run down sooner, but then a line could trip after 6 seconds, and rule 2 promises 12. The rule is kept: the clock runs at normal speed for the first 12 seconds of each line's warning. So a night with overloads takes over three minutes.
 
 ## Rules that must always hold
 1. Power divides among the lines that remain. A line that's out carries nothing, and no power appears or vanishes on the way.
-2. A line trips only from the flow that it really carried, and only after I've had 12 seconds of unbroken warning. After a takeover, the warning that I'd had by that minute counts.
+2. A line trips only from the flow that it really carried, and only after I've had 12 seconds of unbroken warning. Those are real seconds, at either speed. After a takeover, the warning that I'd had by that minute counts.
 3. The frequency sinks whenever demand outruns supply, and never otherwise.
 4. Each piece of a split network lives on its own generation, with its own frequency. No town is lit without a generator in its piece.
 5. The report traces every blackout through the events that caused it, and leaves out those that had nothing to do with it. Events that were each needed are all named, even if the part that they cut away has since gone dark or lost its generator. Of two that would each have been enough, the first is named. It's enough that this holds nearly always, so long as README.md gives its limits.
@@ -17,6 +17,7 @@ None.
 11. After a takeover, the night and its stories are exactly those of a night played straight through with the orders that I kept, at the same moments.
 12. Looking back shows what really happened, and changes nothing.
 13. A practice night never becomes my best.
+14. Speed changes nothing on the island. The same storm, with the same orders at the same moments, gives the same night and the same report.
 
 ## Other rules that a player would notice
 - No town reconnects and no line recloses by itself. The wind farm does restart, after five minutes of wind at 80 km/h or less.
@@ -49,6 +50,11 @@ None.
 - Times in the dark are rounded up to the minute. The score weighs towns by their people, and any night that kept the hospital beats any that didn't.
 - Nothing is saved. The best score for each storm lasts until the program ends.
 - The clock stops during the briefing, the question about leaving and a look back, and while the terminal is too small.
+- X at the desk turns double speed on or off, and nothing else does. It starts off, and X ends neither a pause nor a skip. Two of the island's minutes then pass in a second, and a skip is as fast as ever.
+- At double speed, the clock runs at normal speed while any line is in the first 12 seconds of its warning. The rest of a longer countdown runs at double speed, and so does a sinking or racing frequency.
+- The desk's top row shows "×2" while double speed is on, even in a pause, a skip or those 12 seconds. A look back doesn't show it.
+- A wait that's shown in seconds counts the island's minutes, so it runs down sooner at double speed.
+- A night at double speed is an ordinary night, and can be my best.
 - A look back shows a minute as the clock first turned to it, before any order given in it. A refusal that was still in the news then is shown too. The minutes run from 00:00 to the current one, or to 05:59 after dawn.
 - A blackout's lead-up is 20 minutes before its printed start, or 00:00 if that's later. There the screen says who goes dark, and when. If a town goes dark in more than three of the minutes that share 00:00, it gives just the first and the last.
 - From the desk, a look back opens at the current minute. From the report, it opens at the lead-up to the hospital's first blackout, or else to the one blackout with the most people times time in the dark, or else at 05:59. That time isn't rounded, and the earliest wins a tie.
