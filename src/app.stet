@@ -3,6 +3,7 @@ import ./debrief { Practice, Row }
 import ./island { Line }
 import ./look_back { LookBack }
 import ./night { Night, Order, Refusal }
+import ./relay { warning_ticks }
 import ./report { Report, Score }
 import ./storm { Storm, StormNumber }
 import ./units { minutes, ticks_per_minute }
@@ -26,6 +27,7 @@ pub type App {
   pub readonly look_back: LookBack? = none,
   pub readonly is_paused: Bool = false,
   pub readonly is_skipping: Bool = false,
+  pub readonly is_double_speed: Bool = false,
   // The last order, if it was refused, and the tick in which that happened.
   refused: (Refusal, Int)? = none,
   // This is none for an ordinary night.
@@ -60,6 +62,7 @@ pub fn App.is_running(self) -> Bool { @screen is :map and not @is_paused }
 
 pub fn App.toggle_pause(edit self) { (@is_paused, @is_skipping) = (not @is_paused, false) }
 pub fn App.toggle_skip(edit self) { (@is_paused, @is_skipping) = (false, not @is_skipping) }
+pub fn App.toggle_double_speed(edit self) { @is_double_speed = not @is_double_speed }
 
 pub fn App.order(edit self, order: Order) {
   @refused = none
@@ -74,11 +77,18 @@ fn recent_refusal(refused: (Refusal, Int)?, now: Int) -> Refusal? {
   if now < tick + refusal_ticks { refusal } else { none }
 }
 
-// One beat of the real clock. Skipping stops at the first sign of trouble, so it never eats into a
+// One beat of the real clock. Neither skipping nor double speed eats into the 12 seconds of a
 // warning.
 pub fn App.beat(edit self) {
   require @is_running()
 
+  if @is_skipping { return @skip() }
+  @advance()
+  if @is_double_speed and not @night.is_over() and not is_warning_owed(@night) { @advance() }
+}
+
+// This stops at the first sign of trouble.
+fn App.skip(edit self) {
   for _ in 0..skip_speed {
     news_before = news(@night)
     @advance()
@@ -123,11 +133,24 @@ fn is_in_trouble(current: Night) -> Bool {
   Line.all.any(line => current.warning(line) is not none) or not current.grid.runaways().is_empty()
 }
 
+// Whether some overloaded line has yet to give the whole of the shortest warning.
+fn is_warning_owed(current: Night) -> Bool {
+  Line.all.any(line => {
+    current.warning(line) is not none
+      and current.circuits[Int(line)].relay.overloaded_ticks <= warning_ticks
+  })
+}
+
 pub fn App.retry(edit self) { @begin(@night.storm.number) }
 pub fn App.next_storm(edit self) { @begin(@night.storm.number % storm.max_number + 1) }
 
 fn App.begin(edit self, number: StormNumber) {
-  self = App { ..App(number), screen: :map, best_scores: @best_scores }
+  self = App {
+    ..App(number),
+    screen: :map,
+    is_double_speed: @is_double_speed,
+    best_scores: @best_scores,
+  }
 }
 
 // Leaves the island to itself until dawn.

@@ -16,6 +16,7 @@ const controls = [
   ("A-M", "Reclose a line, or open it. None recloses by itself."),
   ("Space", "Pause to think. Your orders still work."),
   ("Tab", "Skip ahead until something happens. A minute is usually a second."),
+  ("X", "Double speed, on or off. You still get 12s of warning before a trip."),
   ("Z", "Look back through the night, and take over from any minute."),
 ]
 
@@ -33,12 +34,12 @@ const advice = """
 pub fn draw(edit frame: Frame, number: StormNumber) {
   palette.clear(edit frame)
   (left, top) = ((frame.columns - desk.min_columns) / 2 + 2, (frame.rows - desk.min_rows) / 2)
-  frame.put(left, top + 1, " ISLAND GRID STORM WATCH ", plate(lamplight))
-  frame.put(left + 27, top + 1, "storm {number}", on_black(gray))
-  for row, line in scene.lines() { frame.put(left, top + 3 + row, line, on_black(white)) }
+  frame.put(left, top, " ISLAND GRID STORM WATCH ", plate(lamplight))
+  frame.put(left + 27, top, "storm {number}", on_black(gray))
+  for row, line in scene.lines() { frame.put(left, top + 2 + row, line, on_black(white)) }
   for row, (key, action) in controls {
-    frame.put(left + 1, top + 6 + row, key, on_black(cyan))
-    frame.put(left + 8, top + 6 + row, action, on_black(white))
+    frame.put(left + 1, top + 5 + row, key, on_black(cyan))
+    frame.put(left + 8, top + 5 + row, action, on_black(white))
   }
 
   for row, line in advice.lines() { frame.put(left, top + 14 + row, line, on_black(gray)) }

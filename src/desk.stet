@@ -24,9 +24,19 @@ pub fn draw(edit frame: Frame, app: App) {
   require frame.columns >= min_columns and frame.rows >= min_rows
 
   draw_night(edit frame, app.night, app.refusal())
-  pace = if app.is_paused { " PAUSED " } else if app.is_skipping { " SKIP » " } else { "" }
+  pace = pace_text(app.is_paused, app.is_skipping, app.is_double_speed)
   frame.put(frame.columns - pace.char_count(), 0, pace, plate(cyan))
   frame.put_row(0, frame.rows - 1, palette.key_hints(keys))
+}
+
+// The smallest screen has nine columns for this, beside a squall's forecast.
+table pace_text(is_paused: Bool, is_skipping: Bool, is_double_speed: Bool) -> Str {
+  true  | _     | false => " PAUSED "
+  true  | _     | true  => "×2 PAUSED"
+  false | true  | false => " SKIP » "
+  false | true  | true  => "×2 SKIP »"
+  false | false | false => ""
+  false | false | true  => " ×2 "
 }
 
 // The mark and the blackouts that are coming go on the map's first and last rows, which have only

@@ -49,6 +49,7 @@ fn show_map(edit app: App) {
   on_key(key => match key {
     :char(' ' | 'p') => app.toggle_pause()
     :tab => app.toggle_skip()
+    :char('x') => app.toggle_double_speed()
     :char('z') => app.open_look_back()
     :char('?') => app.screen = :briefing
     :char('q' | 'r') | :escape => app.screen = :leaving
