@@ -3,7 +3,7 @@
 import random
 import ./playthrough
 import ./scenes { expect_same_night, some_order }
-import ./units { dawn }
+import ./units { dawn, tick_period }
 
 // The night as the clock turns to that tick, with each earlier tick shown to `watch`.
 fn straight_through(
@@ -27,7 +27,8 @@ fn straight_through(
   night
 }
 
-// Plays until that tick or a little after, by rules of thumb, with slips and skips.
+// Plays until that tick or a little after, by rules of thumb, with slips, skips and changes of
+// speed.
 fn play(edit app: App, edit orders: List<(Int, Order)>, edit rng: random.Rng, until: Int) {
   while app.night.tick < until {
     order: Order? = match rng.below(30) {
@@ -41,6 +42,7 @@ fn play(edit app: App, edit orders: List<(Int, Order)>, edit rng: random.Rng, un
       app.order(given)
     } else {
       if app.is_paused or rng.below(50) == 0 { app.toggle_skip() }
+      if rng.below(40) == 0 { app.toggle_double_speed() }
       app.beat()
     }
   }
@@ -70,6 +72,39 @@ test "after any takeovers, the night and its past are those of the orders that w
   expect_same_night(app.night, straight)
   :debrief(page) = app.screen else panic("there's no report")
   expect stories(page.value) == stories(debrief.rows(straight, none))
+}
+
+// This counts real time, for a player who changes speed and gives orders in mid-warning too.
+test "at any speed a trip follows 12 seconds of warning, and the report is that of normal speed" (
+  number: StormNumber,
+) {
+  var app = App(number), orders = List<(Int, Order)>(), rng = random.new(number)
+  var shown = List.filled(Line.all.size, 0s)
+  app.screen = :map
+  app.toggle_double_speed()
+  while not app.night.is_over() {
+    if rng.below(15) == 0 {
+      order = some_order(edit rng)
+      orders.push((app.night.tick, order))
+      app.order(order)
+    }
+
+    if rng.below(if app.is_double_speed { 40 } else { 4 }) == 0 { app.toggle_double_speed() }
+    for at, line in Line.all {
+      shown[at] = if app.night.warning(line) is none { 0s } else { shown[at] + tick_period }
+    }
+
+    known = app.night.journal.entries.size
+    app.beat()
+    for entry in app.night.journal.entries[known..] {
+      if entry.event is :line_tripped(line, _, _) { expect shown[Int(line)] >= 12s }
+    }
+  }
+
+  straight = straight_through(number, orders, dawn, _ => {})
+  expect_same_night(app.night, straight)
+  :debrief(page) = app.screen else panic("there's no report")
+  expect page.value == debrief.rows(straight, none)
 }
 
 // The page from the table of towns on.
