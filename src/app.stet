@@ -53,6 +53,9 @@ pub type App {
     (old @practice) is none or @practice is not none or @night.tick == 0
   }
 
+  // The speed stays as it was chosen.
+  claim every method except [toggle_double_speed] { @is_double_speed == old @is_double_speed }
+
 pub fn App.new(number: StormNumber) -> App {
   midnight = Night(Storm(number))
   App { night: midnight, past: [Frozen.of(Snapshot { night: midnight })] }
@@ -62,7 +65,12 @@ pub fn App.is_running(self) -> Bool { @screen is :map and not @is_paused }
 
 pub fn App.toggle_pause(edit self) { (@is_paused, @is_skipping) = (not @is_paused, false) }
 pub fn App.toggle_skip(edit self) { (@is_paused, @is_skipping) = (false, not @is_skipping) }
-pub fn App.toggle_double_speed(edit self) { @is_double_speed = not @is_double_speed }
+
+pub fn App.toggle_double_speed(edit self) {
+  claim identical(self, App { ..old self, is_double_speed: not old @is_double_speed })
+
+  @is_double_speed = not @is_double_speed
+}
 
 pub fn App.order(edit self, order: Order) {
   @refused = none
@@ -82,6 +90,8 @@ fn recent_refusal(refused: (Refusal, Int)?, now: Int) -> Refusal? {
 pub fn App.beat(edit self) {
   require @is_running()
 
+  claim @is_warning_unhurried(old self)
+
   if @is_skipping { return @skip() }
   @advance()
   if @is_double_speed and not @night.is_over() and not is_warning_owed(@night) { @advance() }
@@ -89,7 +99,13 @@ pub fn App.beat(edit self) {
 
 // This stops at the first sign of trouble.
 fn App.skip(edit self) {
+  claim @is_warning_unhurried(old self)
+
   for _ in 0..skip_speed {
+    invariant @is_warning_unhurried(old self)
+    invariant identical(@night, old @night)
+      or every line: Line { @night.grid.flow(line).abs() <= line.rating }
+
     news_before = news(@night)
     @advance()
     if @night.is_over() or is_in_trouble(@night) or news(@night) != news_before {
@@ -97,6 +113,15 @@ fn App.skip(edit self) {
     }
 
     if not @is_skipping { break }
+  }
+}
+
+// Whether each line's warning has grown by at most a tick since `before`, unless it had already
+// lasted 12 seconds.
+spec fn App.is_warning_unhurried(self, before: App) -> Bool {
+  every line: Line {
+    was = before.night.circuits[Int(line)].relay.overloaded_ticks
+    was >= 12 * 4 or @night.circuits[Int(line)].relay.overloaded_ticks <= was + 1
   }
 }
 

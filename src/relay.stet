@@ -30,7 +30,9 @@ spec fn ends_overloaded(flows: [SignedKilowatts], rating: Int, count: Int) -> Bo
 
 // Whether this is `before` after one more flow, which was that one.
 pub spec fn Relay.was_shown(self, before: Relay, flow: Int) -> Bool {
-  @rating == before.rating and @seen == before.seen + [flow]
+  @rating == before.rating
+    and @seen == before.seen + [flow]
+    and @overloaded_ticks == if flow.abs() > @rating { before.overloaded_ticks + 1 } else { 0 }
 }
 
 // Whether it has been overloaded in this tick, and in each of the 12 seconds before it.
