@@ -358,6 +358,7 @@ fn Night.settle(edit self) {
   }
 
   for at, town in Town.all {
+    // Stranding a town only darkens towns, so the grid stays in step.
     invariant @only_darkened(synchronized) and @is_in_step()
     invariant every done: Town {
       Int(done) >= at or not @is_lit(done) or @grid.frequencies[Int(done.site)] is not none
