@@ -30,6 +30,8 @@ fn main() {
   terminal.add(" 4s".bytes)
   wait_for(terminal, edit screen, "You cut off Harbor")
   wait_for(terminal, edit screen, "South diesel came on line")
+  terminal.add("x".bytes)
+  wait_for(terminal, edit screen, "×2")
 
   // A key that's held down makes a thousand blackouts, and the report still has to come promptly.
   terminal.add(("1".repeat(2000) + "qw").bytes)
@@ -40,7 +42,7 @@ fn main() {
   wait_for(terminal, edit screen, "LOOKING BACK")
   started = Clock.monotonic()
   terminal.add(("\x1b[5~".repeat(36) + "\x1b[C".repeat(359) + "\r").bytes)
-  wait_for(terminal, edit screen, "PAUSED")
+  wait_for(terminal, edit screen, "×2 PAUSED")
   wait_for(terminal, edit screen, " 05:59 ")
   if Clock.monotonic() - started > 396 * 50ms { panic("a step took over 50 ms") }
   terminal.add(" ".bytes)
