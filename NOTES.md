@@ -1,7 +1,7 @@
 # Notes
 
 ## Open questions
-- Should double speed shorten the warning before a trip? The ticket has waits run down sooner, but then a line could trip after 6 seconds, and rule 2 promises 12. The rule is kept: the clock runs at normal speed for the first 12 seconds of each line's warning. So a night with overloads takes over three minutes.
+- Should double speed shorten the warning before a trip? The ticket has waits run down sooner, but then a line could trip after 6 seconds, and rule 2 promises 12. The rule is kept: the clock runs at normal speed for the first 12 seconds of each line's warning. That includes a mild overload, since it can get worse at any moment. So a well-played night takes about 3¼ to 3¾ minutes, and only one with no overloads takes three.
 
 ## Rules that must always hold
 1. Power divides among the lines that remain. A line that's out carries nothing, and no power appears or vanishes on the way.
