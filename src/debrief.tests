@@ -195,6 +195,36 @@ test "a cut is still offered under a collapse, and lines that only shed a town a
     """)
 }
 
+// The hospital's first story, up to that line's trip and the advice for it.
+fn told_up_to_trip(night: Night, trip: Str) -> (Text, Text) {
+  story = story_texts(night).first_where(text => text.cut(':').0.contains("Hospital"))
+    else panic("the hospital stayed lit")
+  (before, some(rest)) = story.cut_text(trip) else panic("the story has no such trip")
+  (Text(before), Text(rest.cut_text("Would have helped:").1?.cut(':').0 else ""))
+}
+
+test "steam that tripped a line is named, with the cut beside it, and less steam is advised" {
+  (number, town, trip) = each(
+    (1, Town.harbor, "00:36 Line L tripped"),
+    (7, Town.old_town, "00:44 Line F tripped"),
+    // Here gusts stop the wind farm after the overload has begun, so the steam is needed by the
+    // end.
+    (7, Town.harbor, "00:57 Line F tripped"),
+  )
+  orders = List.filled(5, Order.more_steam) + [:switch_town(town)]
+  (before, advised) = told_up_to_trip(walked_away(number, orders), trip)
+  expect before.contains("00:00 You ordered steam up from 20 to 30 MW")
+  expect before.contains("00:00 You cut off {town.title}") and before.contains("A tree fell")
+  expect advised.contains("less steam sooner")
+}
+
+test "two cuts that tripped a line between them are both named" {
+  (number, trip) = each((66, "00:39 Line F tripped"), (24, "00:37 Line L tripped"))
+  night = walked_away(number, [:switch_town(:old_town), :switch_town(:harbor)])
+  before = told_up_to_trip(night, trip).0
+  expect before.contains("You cut off Old Town") and before.contains("You cut off Harbor")
+}
+
 // A night of orders at random, with the ticks that each town was seen to spend in the dark, or none
 // if it was never seen dark, even within a pause.
 fn watched_night(number: StormNumber) -> (Night, List<Int?>) {
