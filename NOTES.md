@@ -8,7 +8,7 @@
 2. A line trips only from the flow that it really carried, and only after I've had 12 seconds of unbroken warning. Those are real seconds, at either speed. After a takeover, the warning that I'd had by that minute counts.
 3. The frequency sinks whenever demand outruns supply, and never otherwise.
 4. Each piece of a split network lives on its own generation, with its own frequency. No town is lit without a generator in its piece.
-5. The report traces every blackout through the events that caused it, and leaves out those that had nothing to do with it. Events that were each needed are all named, even if the part that they cut away has since gone dark or lost its generator. Of two that would each have been enough, the first is named. It's enough that this holds nearly always, so long as README.md gives its limits.
+5. The report traces every blackout through the events that caused it, and leaves out those that had nothing to do with it. Events that were each needed are all named, even if the part that they cut away has since gone dark or lost its generator. Of two that would each have been enough, the first is named. That includes my own orders, when a trip needed them. It's enough that this holds nearly always, so long as README.md gives its limits.
 6. The report's times in the dark are the ones that I saw in the night as it finally ran, and it never says that the hospital stayed lit if it didn't.
 7. The same storm brings the same weather, whatever I do.
 8. Every blackout that I didn't simply order is traced back to the weather, the fuel, the demand or my own orders. No story begins with a trip or a collapse.
@@ -26,8 +26,10 @@
 - If a split made the steam plant race, the generators that were lost on the far side aren't blamed for stranding its towns.
 - An event is blamed for a trip only if it added to the line's flow. A deeper shortage doesn't, if the line already carried all that was made.
 - An order that kept the towns supplied isn't blamed for a trip, even if it added to the flow.
+- A steam order, a cut or a diesel that I started is blamed for an overload if it made most of it, once the other generators have answered. That's judged six minutes into the overload and at its end, and either is enough. So steam that the towns only came to need after those six minutes is still blamed.
+- Where a line would have been within its rating with just the steam that the towns needed, at either of those times, less steam is advised. It comes first, unless it was among the best three anyway.
 - A diesel that I stopped, a town that I reconnected or a line that I reclosed is blamed for 15 minutes, and after that only if nothing else explains the trouble.
-- A cut or a piece of advice is said to ease an overload only if it lowers the line's flow, once the generators have answered.
+- A cut or a piece of advice is said to ease an overload only if it lowers the line's flow, once the generators have answered. Less steam may have done so only early in the overload.
 - A steam order is blamed only for what it has done to the boiler. A drop in steam, a steam trip or a stop of the wind farm counts until the plant has ramped back up.
 - A reclose that brought a town into a collapse is in that town's story, even if it helped the rest of the piece.
 - Presses of a steam key are told as one order if they go the same way within 10 minutes, with no other event between them.

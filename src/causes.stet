@@ -1,10 +1,12 @@
 // Finds which earlier events caused a failure. Coming first isn't enough: an event is a cause only
 // if undoing it, on a copy of the grid, eases the trouble.
+part overloads
+
 import ./boiler
 import ./frequency
-import ./generators { wind_ramp_ticks }
+import ./generators { steam_minimum, wind_ramp_ticks }
 import ./grid { Grid }
-import ./island { Line, Plant, Site, site_count }
+import ./island { Demand, Line, Plant, Site, site_count }
 import ./journal { Entry, EntryId, Event, Journal }
 import ./units { minutes }
 
@@ -53,8 +55,15 @@ fn thousandths(excess: Int, whole: Int) -> Int {
 const least_relief = 20
 
 // `grid` is as it stood at the failure. `since` is the tick in which the trouble began, and `now`
-// is the last in which the generators moved.
-pub fn find(history: Journal, grid: Grid, trouble: Trouble, since: Int, now: Int) -> List<EntryId> {
+// is the last in which the generators moved. Only an overload has `stages`.
+pub fn find(
+  history: Journal,
+  grid: Grid,
+  trouble: Trouble,
+  since: Int,
+  now: Int,
+  stages: [Stage] = [],
+) -> List<EntryId> {
   entries = history.entries
   presses = boiler.felt_presses(entries, now)
   var suspects = List<Suspect>()
@@ -73,8 +82,12 @@ pub fn find(history: Journal, grid: Grid, trouble: Trouble, since: Int, now: Int
   // A piece has a generator or it hasn't, so nothing adds up to a stranding.
   if trouble is not :no_generator(_) { found += added_up(history, suspects, grid, trouble) }
 
+  found += needed_orders(suspects, stages)
+
   // If nothing explains it, something that seemed mended is still being felt, so look further back.
-  if found.is_empty() and since >= 0 { return find(history, grid, trouble, since - lag_ticks, now) }
+  if found.is_empty() and since >= 0 {
+    return find(history, grid, trouble, since - lag_ticks, now, stages)
+  }
 
   found.sort()
   found.dedup()

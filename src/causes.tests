@@ -148,6 +148,13 @@ test "steam that the towns needed is neither blamed nor advised against" {
   expect night.journal.entries.last()?.remedies == [:start(:south_diesel)]
 }
 
+test "steam that was ordered for gusts in the middle of an overload isn't blamed for it" {
+  var night = night_with([tree(1, :e)], gusts_from: 10)
+  obey_at(edit night, 10, [:more_steam; 5])
+  run_until(edit night, 30)
+  expect trip_causes(night, :h) == "tree e, wind gusts"
+}
+
 test "steam that nobody needed is blamed when the plant races" {
   var night = night_with([])
   obey_at(edit night, 1, [:switch_town(:northwick), :switch_town(:sandend)])

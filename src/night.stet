@@ -1,7 +1,7 @@
 // One night on the island, a tick at a time. Nothing here knows about the screen.
 part orders, remedies
 
-import ./causes { Trouble }
+import ./causes { Stage, Trouble }
 import ./frequency
 import ./generators { Diesel, Steam, WindFarm, relight_ticks, steam_minimum, steam_step }
 import ./grid { Grid, Trend, towns_in }
@@ -14,6 +14,7 @@ import ./units { Kilowatts, dawn, minutes }
 
 const steam_at_midnight = 20_000
 const cooling_ticks = minutes(8)
+const early_stage_ticks = minutes(6)
 
 // Only a line that's `open` can be reclosed.
 pub type LineState = closed | open | cooling(until: Int) | under_tree(until: Int)
@@ -35,6 +36,8 @@ pub type Night {
   pub readonly demand: Demand = :midnight,
   lit: [Bool; town_count] = [true; town_count],
   drifts: [Drift; site_count] = [Drift {}; site_count],
+  // For each line, how things stood in the last of its overloads to reach `early_stage_ticks`.
+  early_stages: Map<Line, Stage> = Map(),
   // `settle` keeps this in step with the equipment above.
   pub readonly grid: Grid = Grid {},
   pub readonly journal: Journal,
@@ -128,6 +131,7 @@ pub fn Night.advance(edit self) {
   claim every line: Line { is_protected(old self, self, line) }
 
   @tick += 1
+  @keep_early_stages()
 
   // The relays go first, so that they act on just the flows that the player was shown.
   @protect_lines()
@@ -172,6 +176,26 @@ fn Night.protect_lines(edit self) {
   why = @explain(:overload(worst), @tick - warned_ticks)
   _ = @record(:line_tripped(worst, flows[Int(worst)].abs(), warned_ticks), why)
   @set_line(worst, :cooling(@tick + cooling_ticks))
+}
+
+fn Night.keep_early_stages(edit self) {
+  for line in Line.all {
+    if @circuits[Int(line)].relay.overloaded_ticks == early_stage_ticks {
+      @early_stages[line] = @stage(line)
+    }
+  }
+}
+
+fn Night.stage(self, line: Line) -> Stage {
+  Stage { line, tick: @generators_tick, grid: @grid, known: @journal.entries.size }
+}
+
+// An overload is judged as it is now, and as it was early on. Gusts may since have stopped the wind
+// farm, and made the towns need an order that had already done its harm.
+fn Night.stages(self, trouble: Trouble) -> List<Stage> {
+  :overload(line) = trouble else return []
+  if @circuits[Int(line)].relay.overloaded_ticks <= early_stage_ticks { return [@stage(line)] }
+  [@early_stages.get(line) else panic("an early stage wasn't kept"), @stage(line)]
 }
 
 fn Night.track_drifts(edit self) {
@@ -388,7 +412,7 @@ data Explanation { causes: List<EntryId> = [], remedies: List<Remedy> = [] }
 
 fn Night.explain(self, trouble: Trouble, since: Int) -> Explanation {
   Explanation {
-    causes: causes.find(@journal, @grid, trouble, since, @generators_tick),
+    causes: causes.find(@journal, @grid, trouble, since, @generators_tick, @stages(trouble)),
     remedies: @remedies(trouble),
   }
 }

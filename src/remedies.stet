@@ -36,6 +36,13 @@ fn Night.remedies(self, trouble: Trouble) -> List<Remedy> {
   // Of the ways to get a generator back, the best leaves the towns least short.
   measure: Trouble = if trouble is :no_generator(site) { :shortage(site) } else { trouble }
   helpful.sort_by(remedy => (remedy is :cut_off(_), @strain_with(remedy, measure)))
+
+  // If spare steam overloaded a line, the other advice mustn't crowd that out.
+  if not helpful.first_items(max_remedies).has(:less_steam)
+      and @stages(trouble).any(stage => stage.is_from_spare_steam()) {
+    helpful.insert(0, :less_steam)
+  }
+
   helpful.first_items(max_remedies)
 }
 

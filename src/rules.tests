@@ -269,15 +269,24 @@ fn advised(take grid: Grid, remedy: Remedy) -> Grid {
   grid
 }
 
+fn eases(grid: Grid, remedy: Remedy, line: Line) -> Bool {
+  eventual_flow(advised(grid, remedy), line) < eventual_flow(grid, line)
+}
+
 test "whatever is said to ease an overload lowers that line's flow" (number: StormNumber) {
+  var grids = List<Grid>()
   watch(number, step => {
+    if step.order is none { grids.push(step.before.grid) }
     for entry in step.entries() {
       :line_tripped(line, _, _) | :went_dark(_, :cut_for_overload(line), _) =
         entry.event else continue
-      flow = eventual_flow(step.before.grid, line)
-      expect eventual_flow(step.after.grid, line) < flow
+      expect eventual_flow(step.after.grid, line) < eventual_flow(step.before.grid, line)
+
+      // Steam that the towns need by now may have been spare earlier in the overload.
+      overload = grids.last_items(step.after.circuits[Int(line)].relay.overloaded_ticks)
       for remedy in entry.remedies {
-        expect eventual_flow(advised(step.before.grid, remedy), line) < flow
+        expect eases(step.before.grid, remedy, line)
+          or (remedy is :less_steam and overload.any(grid => eases(grid, remedy, line)))
       }
     }
   })
