@@ -148,6 +148,12 @@ test "steam that the towns needed is neither blamed nor advised against" {
   expect night.journal.entries.last()?.remedies == [:start(:south_diesel)]
 }
 
+test "a cut that kept the towns supplied isn't blamed for a trip" {
+  // Without Old Town's cut, the island collapses in the squall.
+  night = walked_away(18, [:switch_town(:old_town), :switch_town(:harbor)])
+  expect trip_causes(night, :f) == "tree c, wind gusts"
+}
+
 test "steam that was ordered for gusts in the middle of an overload isn't blamed for it" {
   var night = night_with([tree(1, :e)], gusts_from: 10)
   obey_at(edit night, 10, [:more_steam; 5])
