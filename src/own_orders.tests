@@ -72,6 +72,7 @@ data Verdict {
   order: Order,
   was_needed: Bool,
   short_ticks: List<Bool>,
+  was_steam_eased_later: Bool,
   is_named: Bool,
   trip: Entry,
 }
@@ -90,6 +91,9 @@ fn verdicts(seed: Int) -> List<Verdict> {
       order: move.order,
       was_needed: overload.all(grid => grid.flow(line).abs() <= line.rating),
       short_ticks: overload.map(grid => is_short(grid, line)),
+      was_steam_eased_later: moves.any(
+        other => other.order == :less_steam and other.presses > 0 and other.tick > move.tick
+      ),
       is_named: trip.causes.any(id => came_of(played.night.journal.entries[id].event, move.order)),
       trip,
     }
@@ -109,4 +113,18 @@ test "a trip names each order that it needed and the towns didn't, and advises a
   expect steam.size >= 10 and mistakes.count(verdict => verdict.order is :switch_town(_)) >= 10
   expect mistakes.count(verdict => verdict.is_named) == mistakes.size
   expect steam.count(verdict => verdict.trip.remedies.has(:less_steam)) == steam.size
+}
+
+// If steam was eased off to match, it's only for that reason that the towns would have gone short.
+fn Verdict.kept_towns_supplied(self) -> Bool {
+  not @short_ticks.has(false) and not @was_steam_eased_later
+}
+
+// Steam is left out, since some presses of an order can be spare while the towns need the rest.
+test "a trip names no cut or diesel that the towns needed all through the overload" {
+  needed = drawn_verdicts().filter(
+    verdict => verdict.order is not :more_steam | :less_steam and verdict.kept_towns_supplied()
+  )
+  expect needed.size >= 10
+  expect needed.count(verdict => verdict.is_named) == 0
 }
