@@ -25,7 +25,7 @@
 - Only lost lines and lost generators are blamed for leaving a piece with no generator. A diesel there counts if it had run dry or tripped, or if I stopped it in the last 15 minutes.
 - If a split made the steam plant race, the generators that were lost on the far side aren't blamed for stranding its towns.
 - An event is blamed for a trip only if it added to the line's flow. A deeper shortage doesn't, if the line already carried all that was made.
-- An order that kept the towns supplied isn't blamed for a trip, even if it added to the flow.
+- An order that kept the towns supplied isn't blamed for a trip, even if it added to the flow. A cut doesn't count as one just because I eased off steam after it.
 - A steam order, a cut or a diesel that I started is blamed for an overload if it made most of it, once the other generators have answered. That's judged six minutes into the overload and at its end, and either is enough. So steam that the towns only came to need after those six minutes is still blamed.
 - Where a line would have been within its rating with just the steam that the towns needed, at either of those times, less steam is advised. It comes first, unless it was among the best three anyway.
 - A diesel that I stopped, a town that I reconnected or a line that I reclosed is blamed for 15 minutes, and after that only if nothing else explains the trouble.

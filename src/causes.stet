@@ -55,7 +55,7 @@ fn thousandths(excess: Int, whole: Int) -> Int {
 const least_relief = 20
 
 // `grid` is as it stood at the failure. `since` is the tick in which the trouble began, and `now`
-// is the last in which the generators moved. Only an overload has `stages`.
+// is the last in which the generators moved. Only an overload has `stages`, oldest first.
 pub fn find(
   history: Journal,
   grid: Grid,
@@ -82,7 +82,11 @@ pub fn find(
   // A piece has a generator or it hasn't, so nothing adds up to a stranding.
   if trouble is not :no_generator(_) { found += added_up(history, suspects, grid, trouble) }
 
-  found += needed_orders(suspects, stages)
+  if stages.last() is some(end) {
+    excused = supplying_orders(suspects, end)
+    found.retain(id => not excused.has(id))
+    found += needed_orders(suspects, stages)
+  }
 
   // If nothing explains it, something that seemed mended is still being felt, so look further back.
   if found.is_empty() and since >= 0 {

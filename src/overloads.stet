@@ -15,6 +15,21 @@ fn needed_orders(suspects: [Suspect], stages: [Stage]) -> List<EntryId> {
     .map(((id, _)) => id)
 }
 
+// The orders that kept the towns supplied at the end. Easing off steam to match a cut doesn't
+// make it one of them.
+fn supplying_orders(suspects: [Suspect], end: Stage) -> List<EntryId> {
+  var found = List<EntryId>(), stage = copy end
+  for (id, event) in suspects {
+    if event is :steam_ordered(from, to) and to < from {
+      stage.grid = undone(stage.grid, event)
+    } else if moves_the_balance(event) and stage.is_supplied_by(event) {
+      found.push(id)
+    }
+  }
+
+  found
+}
+
 // Whether that's an order that the other generators answer by giving more or less.
 fn moves_the_balance(event: Event) -> Bool {
   event is :steam_ordered(_, _)
