@@ -195,6 +195,21 @@ test "a cut is still offered under a collapse, and lines that only shed a town a
     """)
 }
 
+test "a collapse that took one town doesn't advise cutting it off, but one that took five does" {
+  var night = Night(Storm(148))
+  for order in [Order.switch_line(:f), :switch_diesel(:south_diesel)] { night.obey(order) }
+  run_until(edit night, 14)
+  for town in [Town.harbor, :sandend, :hospital] { night.obey(:switch_town(town)) }
+  run_until(edit night, 360)
+  expect story_texts(night).any(
+    story => story.ends_with(
+      "helped: reclosing line B, or running the north diesel 01:38 Highfield went dark"
+    )
+  )
+  expect story_texts(walked_away(5253, []))
+    .any(story => story.contains("or cutting off Old Town 01:13"))
+}
+
 // The hospital's first story, up to that line's trip and the advice for it.
 fn told_up_to_trip(night: Night, trip: Str) -> (Text, Text) {
   story = story_texts(night).first_where(text => text.cut(':').0.contains("Hospital"))
