@@ -9,6 +9,17 @@ fn Night.remedies(self, trouble: Trouble) -> List<Remedy> {
     every remedy in result { remedy is not :cut_off(_) }
   }
 
+  // A cut that's offered for a shortage leaves some other town in that piece to keep its light.
+  claim if trouble is :shortage(site) {
+    every remedy in result {
+      if remedy is :cut_off(town) {
+        any other: Town {
+          other != town and @is_lit(other) and @grid.piece_at(site).has(other.site)
+        }
+      }
+    }
+  }
+
   var options = List<Remedy>()
   for line in Line.all {
     if @line_state(line) is :open { options.push(:reclose(line)) }

@@ -292,6 +292,18 @@ test "whatever is said to ease an overload lowers that line's flow" (number: Sto
   })
 }
 
+test "a collapse's advice to cut off a town would have left another of its towns lit" {
+  watch(each(1..=30), step => {
+    for entry in step.entries() {
+      :collapsed(piece, _) = entry.event else continue
+      taken = Town.all.filter(town => piece.has(town.site) and step.before.is_lit(town))
+      for remedy in entry.remedies {
+        if remedy is :cut_off(town) { expect taken.has(town) and taken.size > 1 }
+      }
+    }
+  })
+}
+
 test "a press of a steam key is blamed only if it has made a difference to the boiler" {
   // For each press since the plant was lit, the boiler if its order had stayed as it was just
   // before that press, and just after.
