@@ -13,7 +13,7 @@
 7. The same storm brings the same weather, whatever I do.
 8. Every blackout that I didn't simply order is traced back to the weather, the fuel, the demand or my own orders. No story begins with a trip or a collapse.
 9. Towns that lose their last generator together, in one piece, get one story, with the same causes and the same advice.
-10. The report never tells me that cutting off a town would have helped where no generator was left.
+10. The report never tells me that cutting off a town would have helped where no generator was left, or in a collapse that took only that town.
 11. After a takeover, the night and its stories are exactly those of a night played straight through with the orders that I kept, at the same moments.
 12. Looking back shows what really happened, and changes nothing.
 13. A practice night never becomes my best.

@@ -10,15 +10,7 @@ fn Night.remedies(self, trouble: Trouble) -> List<Remedy> {
   }
 
   // A cut that's offered for a shortage leaves some other town in that piece to keep its light.
-  claim if trouble is :shortage(site) {
-    every remedy in result {
-      if remedy is :cut_off(town) {
-        any other: Town {
-          other != town and @is_lit(other) and @grid.piece_at(site).has(other.site)
-        }
-      }
-    }
-  }
+  claim every remedy in result { @leaves_a_town_lit(remedy, trouble) }
 
   var options = List<Remedy>()
   for line in Line.all {
@@ -36,8 +28,10 @@ fn Night.remedies(self, trouble: Trouble) -> List<Remedy> {
   }
 
   options += Town.all
-    .filter(town => @is_lit(town) and town != :hospital)
+    .filter(town => @is_worth_cutting(town, trouble))
     .map(town => Remedy.cut_off(town))
+
+  prove every remedy in options { @leaves_a_town_lit(remedy, trouble) }
 
   actual = causes.strain(@grid, trouble)
   var helpful = options.filter(
@@ -57,7 +51,24 @@ fn Night.remedies(self, trouble: Trouble) -> List<Remedy> {
   helpful.first_items(max_remedies)
 }
 
+spec fn Night.leaves_a_town_lit(self, remedy: Remedy, trouble: Trouble) -> Bool {
+  (:cut_off(town), :shortage(site)) = (remedy, trouble) else return true
+  any other: Town {
+    other != town and @is_lit(other) and @grid.piece_at(site).has(other.site)
+  }
+}
+
 const max_remedies = 3
+
+// A cut that ends a shortage is no help unless some other town then stays lit.
+fn Night.is_worth_cutting(self, town: Town, trouble: Trouble) -> Bool {
+  claim if result { @leaves_a_town_lit(:cut_off(town), trouble) }
+
+  if not @is_lit(town) or town is :hospital { return false }
+  :shortage(site) = trouble else return true
+  piece = @grid.piece_at(site)
+  Town.all.any(other => other != town and @is_lit(other) and piece.has(other.site))
+}
 
 fn Night.had_time_to_relight(self) -> Bool {
   trip = @journal.entries.last_where(entry => entry.event is :plant_stopped(:steam, _, _))
