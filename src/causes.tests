@@ -140,6 +140,26 @@ test "a cut is traced to the shortage that it eased" {
   expect story(night, :harbor) == "wind gusts, dark harbor"
 }
 
+test "a cut that had been undone isn't blamed for a later shortage" {
+  (north, south) = (Order.switch_diesel(:north_diesel), Order.switch_diesel(:south_diesel))
+  var night = Night(Storm(6871))
+  obey_at(edit night, 35, [south, north, :more_steam])
+  obey_at(edit night, 36, [:more_steam])
+  obey_at(edit night, 40, [:more_steam; 2])
+  obey_at(edit night, 53, [:switch_town(:harbor)])
+  obey_at(edit night, 54, [north])
+  obey_at(edit night, 66, [:switch_line(:d), :more_steam])
+  obey_at(edit night, 71, [:switch_line(:g)])
+  obey_at(edit night, 85, [:less_steam])
+  obey_at(edit night, 88, [:switch_town(:harbor)])
+  for minute in [92, 98, 104] { obey_at(edit night, minute, [:less_steam]) }
+  obey_at(edit night, 105, [south, :switch_town(:hospital)])
+  expect story(night, :hospital)
+    == "wind gusts, steam 28, light harbor, steam 26, steam 24, steam 22, cold, "
+      + "south_diesel ordered, dark hospital"
+  expect story(night, :harbor) == "dark harbor"
+}
+
 test "steam that the towns needed is neither blamed nor advised against" {
   var night = night_with([tree(40, :h)], gusts_from: 1)
   obey_at(edit night, 1, [:switch_diesel(:north_diesel), :more_steam, :more_steam, :more_steam])
