@@ -2,6 +2,7 @@ import random
 import ./island { Town }
 import ./journal { Remedy }
 import ./night { Night, Order }
+import ./playthrough
 import ./scenes { all_orders, events, night_with, run_until, switching, tree, walked_away }
 import ./storm { Storm, StormNumber }
 
@@ -535,6 +536,48 @@ test "every failure has a cause, and nothing else does" (
   run_until(edit night, 360)
   for entry in night.journal.entries {
     expect needs_a_cause(entry.event) == (entry.causes.size > 0)
+  }
+}
+
+// Whether that could leave a piece with less supply or more demand.
+fn can_add_to_a_shortage(event: Event) -> Bool {
+  match event {
+    :steam_ordered(from, to) => to < from
+    :went_dark(_, _, _) | :plant_started(_) | :collapsed(_, _) | :tree_cleared(_) => false
+    :plant_stopped(_, _, _) | :reconnected(_) | :demand_rose(_, _) | :line_closed(_) => true
+    :tree_fell(_, _) | :branch_hit(_) | :line_opened(_) | :line_tripped(_, _, _) => true
+  }
+}
+
+// Towns go off and on as demand rises, for a dispatcher who otherwise plays by rules of thumb.
+fn night_of_switched_towns(number: StormNumber) -> Night {
+  var night = Night(Storm(number)), rng = random.new(number)
+  while not night.is_over() {
+    is_rise_near = Demand.all[1..].any(level => (level.starts_at - night.tick).abs() < minutes(15))
+    order: Order? = if is_rise_near and rng.below(4) == 0 {
+      :switch_town(Town.all[rng.below(Town.all.size)])
+    } else if rng.below(4) == 0 {
+      playthrough.next_order(night)
+    } else {
+      none
+    }
+
+    if order is some(given) {
+      night.obey(given) catch _ {}
+    }
+
+    night.advance()
+  }
+
+  night
+}
+
+test "a shortage is blamed only on what could take away supply or add demand" {
+  entries = night_of_switched_towns(each(1..=30)).journal.entries
+  for entry in entries {
+    if entry.event is not :collapsed(_, _) | :went_dark(_, :cut_for_shortage, _) { continue }
+    blamed = entry.causes.map(id => entries[id].event)
+    expect blamed.filter(event => not can_add_to_a_shortage(event)) == []
   }
 }
 
