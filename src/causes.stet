@@ -318,7 +318,8 @@ fn undone(take grid: Grid, event: Event) -> Grid {
     :demand_rose(from, to) => for edit demand in grid.demands {
       demand = demand * from.percent / to.percent
     }
-    :went_dark(town, _, demand) => grid.demands[Int(town)] = demand
+    // The town may be lit again, and drawing more than it did then.
+    :went_dark(town, _, demand) => grid.demands[Int(town)] = max(demand, grid.demands[Int(town)])
     :reconnected(town) => grid.demands[Int(town)] = 0
     // A collapse acts through the entries for the towns and generators that it took down.
     :tree_cleared(_) | :collapsed(_, _) => {}
