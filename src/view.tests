@@ -694,3 +694,45 @@ test "double speed comes back once an overload is relieved, and a new one gets i
   game.wait(12s)
   expect game.app.night.tick == minutes(17)
 }
+
+// Runs the clock until it turns to that minute.
+fn Sitting.play_to(edit self, minute: Int) {
+  if @app.is_paused { @press(" ") }
+  while @app.night.tick < minutes(minute) { @wait(tick_period) }
+}
+
+test "a refusal's wait runs down, and the refusal goes when its reason does" {
+  var game = paused_at_midnight()
+  game.press("ce")
+  game.play_to(27)
+  game.press("h")
+  expect game.shows(["too hot to reclose for another 6s"])
+  game.play_to(29)
+  expect game.shows(["too hot to reclose for another 4s"])
+  game.play_to(32)
+  game.press("h")
+  game.play_to(33)
+  expect game.shows(["H open"]) and not game.shows(["too hot"])
+  game.play_to(35)
+  game.press("1")
+  expect game.shows(["No power reaches Northwick"])
+  game.play_to(37)
+  expect game.shows(["00:36 Wind farm came on line"]) and not game.shows(["No power reaches"])
+
+  game.press("z" + left.repeat(4))
+  expect game.looks_at("00:33") and not game.shows(["too hot"])
+  game.press(left.repeat(4))
+  expect game.looks_at("00:29") and game.shows(["too hot to reclose for another 4s"])
+}
+
+test "a refusal whose reason stays is in the news for three minutes" {
+  var game = paused_at_midnight()
+  game.play_to(24)
+  game.press("c")
+  game.play_to(26)
+  expect game.shows(["Line C is under a tree for another 43s"])
+  game.wait(1s - tick_period)
+  expect game.shows(["under a tree"])
+  game.wait(tick_period)
+  expect not game.shows(["under a tree"])
+}
