@@ -77,12 +77,15 @@ pub fn App.order(edit self, order: Order) {
   @night.obey(order) catch refusal { @refused = (refusal, @night.tick) }
 }
 
-pub fn App.refusal(self) -> Refusal? { recent_refusal(@refused, @night.tick) }
-pub fn Snapshot.refusal(self) -> Refusal? { recent_refusal(@refused, @night.tick) }
+pub fn App.refusal(self) -> Refusal? { recent_refusal(@refused, @night) }
+pub fn Snapshot.refusal(self) -> Refusal? { recent_refusal(@refused, @night) }
 
-fn recent_refusal(refused: (Refusal, Int)?, now: Int) -> Refusal? {
+fn recent_refusal(refused: (Refusal, Int)?, current: Night) -> Refusal? {
+  // A refusal in the news is true for as long as it's shown.
+  claim if result is some(shown) { current.bears_out(shown) }
+
   (refusal, tick) = try refused
-  if now < tick + refusal_ticks { refusal } else { none }
+  if current.tick < tick + refusal_ticks { refusal } else { none }
 }
 
 // One beat of the real clock. Neither skipping nor double speed eats into the 12 seconds of a

@@ -4,6 +4,7 @@ import random
 import ./playthrough
 import ./scenes { expect_same_night, some_order }
 import ./units { dawn, tick_period }
+import ./wording
 
 // The night as the clock turns to that tick, with each earlier tick shown to `watch`.
 fn straight_through(
@@ -124,6 +125,52 @@ test "a takeover brings back a refusal that was in the news then, and no later o
   expect app.refusal() == :no_supply(:hospital)
   app.take_over(2)
   expect app.refusal() is none
+}
+
+fn answer_to(order: Order, take night: Night) -> Refusal? {
+  night.obey(order) catch refusal { return refusal }
+  none
+}
+
+// A refusal without its wait.
+fn reason_of(refusal: Refusal) -> Text { wording.refusal_text(refusal).cut_text(" for another").0 }
+
+// The dispatcher tries again and again whatever is refused, so that reasons end while they're
+// shown.
+test "the news has what the last order would be told now, until three minutes or its reason end" {
+  number = each(1..=12)
+  var app = App(number), rng = random.new(number), last: (Order, Text, Int)? = none, early_ends = 0
+  app.screen = :map
+  while not app.night.is_over() {
+    if rng.below(10) == 0 {
+      order = if last is some((again, _, _)) and rng.below(4) > 0 {
+        again
+      } else {
+        some_order(edit rng)
+      }
+
+      last = answer_to(order, app.night).map(refusal => (order, reason_of(refusal), app.night.tick))
+      app.order(order)
+    } else {
+      app.beat()
+    }
+
+    var expected: Refusal? = none
+    if last is some((order, reason, tick)) and not app.night.is_over() {
+      answer = answer_to(order, app.night)
+      is_recent = app.night.tick < tick + minutes(3)
+      if answer.map(reason_of) != reason {
+        last = none
+        if is_recent { early_ends += 1 }
+      } else if is_recent {
+        expected = answer
+      }
+    }
+
+    expect app.night.is_over() or app.refusal() == expected
+  }
+
+  expect early_ends > 0
 }
 
 // Going back adds steam, and a cut costs light, so that scores differ both ways.

@@ -16,6 +16,20 @@ pub type Refusal =
   | still_hot(Line, ticks_left: Int)
   | under_tree(Line, ticks_left: Int)
 
+// Whether what that refusal tells the player is so. A wait is the one that the map counts down.
+pub spec fn Night.bears_out(self, refusal: Refusal) -> Bool {
+  match refusal {
+    :steam_at_limit =>
+      @steam.offer() is not none and (@steam.order <= 4000 or @steam.order >= 30_000)
+    :steam_is_down => @steam.offer() is none
+    :no_fuel(plant) =>
+      @diesels.any((diesel_plant, diesel) => diesel_plant == plant and not diesel.has_fuel())
+    :no_supply(town) => not @grid.is_live(town.site)
+    :still_hot(line, left) => @line_state(line) is :cooling(until) and until == @tick + left
+    :under_tree(line, left) => @line_state(line) is :under_tree(until) and until == @tick + left
+  }
+}
+
 // Carries out an order at once, or fails with a Refusal and changes nothing.
 pub fn Night.obey(edit self, order: Order) {
   require not @is_over()
