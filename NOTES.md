@@ -18,6 +18,7 @@
 12. Looking back shows what really happened, and changes nothing.
 13. A practice night never becomes my best.
 14. Speed changes nothing on the island. The same storm, with the same orders at the same moments, gives the same night and the same report.
+15. A refusal in the news is true for as long as it's shown.
 
 ## Other rules that a player would notice
 - No town reconnects and no line recloses by itself. The wind farm does restart, after five minutes of wind at 80 km/h or less.
@@ -56,8 +57,9 @@
 - At double speed, the clock runs at normal speed while any line is in the first 12 seconds of its warning. The rest of a longer countdown runs at double speed, and so does a sinking or racing frequency.
 - The desk's top row shows "×2" while double speed is on, even in a pause, a skip or those 12 seconds. A look back doesn't show it.
 - A wait that's shown in seconds counts the island's minutes, so it runs down sooner at double speed.
+- A refusal stays in the news for three of the island's minutes, or until my next order, or until its reason goes. It doesn't come back, or change to another reason. A wait in it runs down with the map's.
 - A night at double speed is an ordinary night, and can be my best.
-- A look back shows a minute as the clock first turned to it, before any order given in it. A refusal that was still in the news then is shown too. The minutes run from 00:00 to the current one, or to 05:59 after dawn.
+- A look back shows a minute as the clock first turned to it, before any order given in it. A refusal that was still in the news then is shown too, as it read then. The minutes run from 00:00 to the current one, or to 05:59 after dawn.
 - A blackout's lead-up is 20 minutes before its printed start, or 00:00 if that's later. There the screen says who goes dark, and when. If a town goes dark in more than three of the minutes that share 00:00, it gives just the first and the last.
 - From the desk, a look back opens at the current minute. From the report, it opens at the lead-up to the hospital's first blackout, or else to the one blackout with the most people times time in the dark, or else at 05:59. That time isn't rounded, and the earliest wins a tie.
 - Leaving a look back returns to the desk, paused, or to the report, scrolled as it was.

@@ -16,7 +16,7 @@ const skip_speed = 6
 const refusal_ticks = minutes(3)
 
 // The desk as the clock turned to a minute. It has the whole night, so nothing is worked out again.
-pub data Snapshot { night: Night, refused: (Refusal, Int)? = none }
+pub data Snapshot { night: Night, refused: (Order, Int)? = none }
 
 pub type App {
   pub readonly night: Night,
@@ -28,8 +28,8 @@ pub type App {
   pub readonly is_paused: Bool = false,
   pub readonly is_skipping: Bool = false,
   pub readonly is_double_speed: Bool = false,
-  // The last order, if it was refused, and the tick in which that happened.
-  refused: (Refusal, Int)? = none,
+  // The last order and its tick, if it was refused and the reason for that hasn't gone since.
+  refused: (Order, Int)? = none,
   // This is none for an ordinary night.
   practice: Practice? = none,
   // Of the ordinary nights that have reached dawn.
@@ -74,18 +74,23 @@ pub fn App.toggle_double_speed(edit self) {
 
 pub fn App.order(edit self, order: Order) {
   @refused = none
-  @night.obey(order) catch refusal { @refused = (refusal, @night.tick) }
+  @night.obey(order) catch _ { @refused = (order, @night.tick) }
 }
 
 pub fn App.refusal(self) -> Refusal? { recent_refusal(@refused, @night) }
 pub fn Snapshot.refusal(self) -> Refusal? { recent_refusal(@refused, @night) }
 
-fn recent_refusal(refused: (Refusal, Int)?, current: Night) -> Refusal? {
+fn recent_refusal(refused: (Order, Int)?, current: Night) -> Refusal? {
   // A refusal in the news is true for as long as it's shown.
   claim if result is some(shown) { current.bears_out(shown) }
 
-  (refusal, tick) = try refused
-  if current.tick < tick + refusal_ticks { refusal } else { none }
+  (order, tick) = try refused
+  if current.tick < tick + refusal_ticks { current.refusal(order) } else { none }
+}
+
+// Once its reason has gone, a refusal neither comes back nor turns into another.
+fn is_still_refused(before: Refusal?, after: Refusal?) -> Bool {
+  before is some(was) and after is some(now) and now.has_reason_of(was)
 }
 
 // One beat of the real clock. Neither skipping nor double speed eats into the 12 seconds of a
@@ -132,7 +137,9 @@ fn App.advance(edit self) {
   // A minute is kept just as the clock turns to it.
   claim if @past.size > (old @past).size { identical(@past[@past.size - 1].night, @night) }
 
+  shown = @refusal()
   @night.advance()
+  if not is_still_refused(shown, recent_refusal(@refused, @night)) { @refused = none }
   if @night.is_over() {
     @end_night()
   } else if @night.tick % ticks_per_minute == 0 {

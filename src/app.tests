@@ -173,6 +173,16 @@ test "the news has what the last order would be told now, until three minutes or
   expect early_ends > 0
 }
 
+test "a refusal goes when a tree falls on the hot line, though the order is still refused" {
+  midnight = scenes.night_with([scenes.tree(1, :e), scenes.tree(27, :h)])
+  var app = App { night: midnight, past: [Frozen.of(Snapshot { night: midnight })], screen: :map }
+  while app.night.tick < minutes(26) { app.beat() }
+  app.order(:switch_line(:h))
+  expect app.refusal() is some(:still_hot(:h, _))
+  while app.night.tick < minutes(27) { app.beat() }
+  expect app.refusal() is none
+}
+
 // Going back adds steam, and a cut costs light, so that scores differ both ways.
 type Move = walk_away | cut_old_town | go_back | go_back_to_midnight | retry | next_storm
 

@@ -16,6 +16,15 @@ pub type Refusal =
   | still_hot(Line, ticks_left: Int)
   | under_tree(Line, ticks_left: Int)
 
+// A refusal keeps its reason while its wait runs down.
+pub fn Refusal.has_reason_of(self, other: Refusal) -> Bool {
+  match (self, other) {
+    (:still_hot(line, _), :still_hot(again, _)) | (:under_tree(line, _), :under_tree(again, _)) =>
+      line == again
+    else => self == other
+  }
+}
+
 // Whether what that refusal tells the player is so. A wait is the one that the map counts down.
 pub spec fn Night.bears_out(self, refusal: Refusal) -> Bool {
   match refusal {
@@ -27,6 +36,27 @@ pub spec fn Night.bears_out(self, refusal: Refusal) -> Bool {
     :no_supply(town) => not @grid.is_live(town.site)
     :still_hot(line, left) => @line_state(line) is :cooling(until) and until == @tick + left
     :under_tree(line, left) => @line_state(line) is :under_tree(until) and until == @tick + left
+  }
+}
+
+// Why that order would be refused now, if it would be.
+pub fn Night.refusal(self, order: Order) -> Refusal? {
+  claim if result is some(refusal) { @bears_out(refusal) }
+
+  match order {
+    :more_steam if @steam.state is :tripped => none
+    :more_steam | :less_steam if @steam.offer() is none => :steam_is_down
+    :more_steam if @steam.order == Plant.steam.capacity => :steam_at_limit
+    :less_steam if @steam.order == steam_minimum => :steam_at_limit
+    :switch_diesel(plant) if @diesel(plant).state is :stopped and not @diesel(plant).has_fuel() =>
+      :no_fuel(plant)
+    :switch_town(town) if not @is_lit(town) and not @grid.is_live(town.site) => :no_supply(town)
+    :switch_line(line) => match @line_state(line) {
+      :cooling(until) => :still_hot(line, until - @tick)
+      :under_tree(until) => :under_tree(line, until - @tick)
+      :closed | :open => none
+    }
+    :more_steam | :less_steam | :switch_diesel(_) | :switch_town(_) => none
   }
 }
 
@@ -50,6 +80,7 @@ pub fn Night.obey(edit self, order: Order) {
     }
   }
 
+  if @refusal(order) is some(refusal) { fail refusal }
   match order {
     :more_steam if @steam.state is :tripped => @steam.relight()
     :more_steam => @order_steam(steam_step)
@@ -61,10 +92,8 @@ pub fn Night.obey(edit self, order: Order) {
 }
 
 fn Night.order_steam(edit self, change: Int) {
-  if @steam.offer() is none { fail Refusal.steam_is_down }
   before = @steam.order
   @steam.change_order(change)
-  if @steam.order == before { fail Refusal.steam_at_limit }
   _ = @record(:steam_ordered(before, @steam.order))
 }
 
@@ -72,14 +101,12 @@ fn Night.switch_diesel(edit self, plant: DieselPlant) {
   match @diesel(plant).state {
     :running => @stop(plant, :ordered)
     :starting(_) => @diesel(plant).stop()
-    :stopped if @diesel(plant).has_fuel() => @diesel(plant).start()
-    :stopped => fail Refusal.no_fuel(plant)
+    :stopped => @diesel(plant).start()
   }
 }
 
 fn Night.switch_town(edit self, town: Town) {
   if @is_lit(town) { return @cut_off(town) }
-  if not @grid.is_live(town.site) { fail Refusal.no_supply(town) }
   _ = @record(:reconnected(town))
   @lit[Int(town)] = true
   @settle()
@@ -113,16 +140,11 @@ fn Night.explain_cut(self, trouble: Trouble, since: Int) -> Explanation {
 }
 
 fn Night.switch_line(edit self, line: Line) {
-  match @line_state(line) {
-    :closed => {
-      _ = @record(:line_opened(line))
-      @set_line(line, :open)
-    }
-    :open => {
-      _ = @record(:line_closed(line))
-      @set_line(line, :closed)
-    }
-    :cooling(until) => fail Refusal.still_hot(line, until - @tick)
-    :under_tree(until) => fail Refusal.under_tree(line, until - @tick)
+  if @line_state(line) is :closed {
+    _ = @record(:line_opened(line))
+    @set_line(line, :open)
+  } else {
+    _ = @record(:line_closed(line))
+    @set_line(line, :closed)
   }
 }
