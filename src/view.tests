@@ -736,3 +736,13 @@ test "a refusal whose reason stays is in the news for three minutes" {
   game.wait(tick_period)
   expect not game.shows(["under a tree"])
 }
+
+test "four gauges on the smallest screen have whole names, with their supply and demand" {
+  var game = paused_at_midnight()
+  game.press("ns")
+  game.play_to(7)
+  game.press("ehbdkm")
+  game.play_to(8)
+  expect game.screen().lines()[1].words().list().join(" ")
+    == "Steam 16.0/0.0 Old Town 12.1/32.0 N Diesel 1.0/0.0 S Diesel 1.2/0.0"
+}
