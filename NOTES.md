@@ -57,6 +57,7 @@
 - At double speed, the clock runs at normal speed while any line is in the first 12 seconds of its warning. The rest of a longer countdown runs at double speed, and so does a sinking or racing frequency.
 - The desk's top row shows "×2" while double speed is on, even in a pause, a skip or those 12 seconds. A look back doesn't show it.
 - A wait that's shown in seconds counts the island's minutes, so it runs down sooner at double speed.
+- A gauge always has a whole name, its supply and its demand. Where they don't fit, it uses the map's name, and then the nearest whole megawatts.
 - A refusal stays in the news for three of the island's minutes, or until my next order, or until its reason goes. It doesn't come back, or change to another reason. A wait in it runs down with the map's.
 - A night at double speed is an ordinary night, and can be my best.
 - A look back shows a minute as the clock first turned to it, before any order given in it. A refusal that was still in the news then is shown too, as it read then. The minutes run from 00:00 to the current one, or to 05:59 after dawn.

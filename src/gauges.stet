@@ -2,8 +2,9 @@
 import extra/tui { Color, Frame }
 import ./frequency { Millihertz, too_high, too_low }
 import ./grid { Balance, Grid, Trend }
+import ./network { Piece }
 import ./palette { amber, gray, green, on_black, plate, red, white }
-import ./units { megawatts }
+import ./units { megawatts, whole_megawatts }
 import ./wording
 
 pub const rows = 3
@@ -25,7 +26,7 @@ pub fn draw(edit frame: Frame, grid: Grid) {
   width = frame.columns / live.size
   for at, (piece, now) in live {
     var gauge = Frame((width - 2, rows))
-    draw_gauge(edit gauge, wording.piece_name(piece), now, grid.balance(piece))
+    draw_gauge(edit gauge, piece, now, grid.balance(piece))
     frame.put_frame(at * width + 1, 0, gauge)
   }
 }
@@ -49,32 +50,40 @@ fn zone_color(value: Millihertz) -> Color {
 // Narrower gauges than this use fewer words.
 const roomy = 36
 
-fn draw_gauge(edit frame: Frame, name: Str, now: Millihertz, balance: Balance) {
+fn draw_gauge(edit frame: Frame, piece: Piece, now: Millihertz, balance: Balance) {
   palette.clear(edit frame)
   draw_dial(edit frame, now)
   draw_reading(edit frame, now, balance.trend())
 
-  (supply, demand) = (megawatts(balance.supply), megawatts(balance.demand))
-  amounts = if frame.columns >= 2 * roomy {
-    "supply {supply} MW   demand {demand} MW"
-  } else if frame.columns >= roomy {
-    "has {supply}, needs {demand} MW"
-  } else {
-    " {supply}/{demand}"
-  }
-
-  frame.put(
-    0,
-    0,
-    if frame.columns >= roomy { name } else { name.trim_suffix(" grid") },
-    on_black(white),
-  )
+  (name, amounts) = heading(frame.columns, piece, balance)
+  frame.put(0, 0, name, on_black(white))
   frame.put(
     frame.columns - amounts.size,
     0,
     amounts,
     on_black(if balance.trend() is :sinking { amber } else { gray }),
   )
+}
+
+// The name and the amounts, in the fullest words that leave a space between them. The shortest fit
+// beside three other gauges on the smallest screen.
+fn heading(columns: Int, piece: Piece, balance: Balance) -> (Text, Text) {
+  (supply, demand) = (megawatts(balance.supply), megawatts(balance.demand))
+  amounts = if columns >= 2 * roomy {
+    "supply {supply} MW   demand {demand} MW"
+  } else if columns >= roomy {
+    "has {supply}, needs {demand} MW"
+  } else {
+    "{supply}/{demand}"
+  }
+
+  (full, short) = (wording.piece_name(piece), wording.short_piece_name(piece))
+  usual: Text = if columns >= roomy { full } else { full.trim_suffix(" grid") }
+  for name in [usual, short] {
+    if name.size + amounts.size < columns { return (name, amounts) }
+  }
+
+  (short, "{whole_megawatts(balance.supply)}/{whole_megawatts(balance.demand)}")
 }
 
 fn draw_dial(edit frame: Frame, now: Millihertz) {

@@ -46,11 +46,11 @@ pub table Demand | starts_at: Int | percent: Int | reason: Str {
 pub fn Town.draw(self, level: Demand) -> Kilowatts { @demand * level.percent / 100 }
 
 // `inertia` is the gap between supply and demand that moves its frequency a millihertz in a tick.
-pub table Plant | title: Str     | site: Site    | capacity: Kilowatts | inertia: Int {
-  steam         | "Steam plant"  | :steam        | 30_000              | 70
-  wind          | "Wind farm"    | :wind         | 13_000              | 25
-  north_diesel  | "North diesel" | :north_diesel | 6000                | 20
-  south_diesel  | "South diesel" | :south_diesel | 5000                | 20
+pub table Plant | title: Str     | short_title: Str | site: Site    | capacity: Kilowatts | inertia: Int {
+  steam         | "Steam plant"  | "Steam"          | :steam        | 30_000              | 70
+  wind          | "Wind farm"    | "Wind farm"      | :wind         | 13_000              | 25
+  north_diesel  | "North diesel" | "N Diesel"       | :north_diesel | 6000                | 20
+  south_diesel  | "South diesel" | "S Diesel"       | :south_diesel | 5000                | 20
 }
 
 pub fn Site.title(self) -> Str {

@@ -37,8 +37,8 @@ pub fn draw(edit frame: Frame, night: Night) {
   for town in Town.all { draw_town(edit frame, night, town) }
   draw_steam(edit frame, night)
   draw_wind(edit frame, night)
-  draw_diesel(edit frame, night, :north_diesel, "N Diesel", fuel_row: -1)
-  draw_diesel(edit frame, night, :south_diesel, "S Diesel", fuel_row: 2)
+  draw_diesel(edit frame, night, :north_diesel, fuel_row: -1)
+  draw_diesel(edit frame, night, :south_diesel, fuel_row: 2)
 }
 
 // The cells of a line, with their glyphs. Every line runs down and then to the right.
@@ -139,7 +139,14 @@ fn draw_steam(edit frame: Frame, night: Night) {
     :relighting(left) => ("ready {countdown(left)}", amber)
   }
 
-  draw_site(edit frame, :steam, "↑↓ Steam", status, color, is_on: night.steam.offer() is not none)
+  draw_site(
+    edit frame,
+    :steam,
+    "↑↓ {Plant.steam.short_title}",
+    status,
+    color,
+    is_on: night.steam.offer() is not none,
+  )
 
   level = night.steam.offer() else return
   order = night.steam.order
@@ -156,10 +163,10 @@ fn draw_steam(edit frame: Frame, night: Night) {
 fn draw_wind(edit frame: Frame, night: Night) {
   is_on = night.wind.offer is not none
   (status, color) = if is_on { (output_text(night, :wind), green) } else { ("shut down", red) }
-  draw_site(edit frame, :wind, Plant.wind.title, status, color, is_on)
+  draw_site(edit frame, :wind, Plant.wind.short_title, status, color, is_on)
 }
 
-fn draw_diesel(edit frame: Frame, night: Night, plant: DieselPlant, title: Str, fuel_row: Int) {
+fn draw_diesel(edit frame: Frame, night: Night, plant: DieselPlant, fuel_row: Int) {
   diesel = night.diesel(plant)
   (status, color) = match diesel.state {
     :running => (output_text(night, plant), green)
@@ -168,7 +175,14 @@ fn draw_diesel(edit frame: Frame, night: Night, plant: DieselPlant, title: Str, 
     :stopped => ("empty", red)
   }
 
-  draw_site(edit frame, plant.site, title, status, color, is_on: diesel.state is :running)
+  draw_site(
+    edit frame,
+    plant.site,
+    plant.short_title,
+    status,
+    color,
+    is_on: diesel.state is :running,
+  )
 
   fuel = diesel.fuel_percent()
   put_centered(

@@ -28,8 +28,12 @@ pub fn span_text(ticks: Int) -> Text {
 }
 
 pub fn megawatts(kilowatts: Int) -> Text { (F64(kilowatts) / 1000.0).to_fixed(1) }
+pub fn whole_megawatts(kilowatts: Int) -> Int { (kilowatts + 500) / 1000 }
 
 expect clock_text(0) == "00:00" and clock_text(minutes(65) + 3) == "01:05"
 expect clock_text(dawn) == "06:00"
 expect span_text(1) == "1 min" and span_text(minutes(125)) == "2 h 05 min"
+
 expect megawatts(12_340) == "12.3"
+  and whole_megawatts(12_499) == 12
+  and whole_megawatts(12_500) == 13

@@ -69,6 +69,12 @@ pub fn piece_name(piece: Piece) -> Text {
   "{largest.title} grid"
 }
 
+// The same name as the map has it.
+pub fn short_piece_name(piece: Piece) -> Text {
+  name = piece_name(piece)
+  Plant.all.first_where(plant => plant.title == name)?.short_title else name.trim_suffix(" grid")
+}
+
 pub fn refusal_text(refusal: Refusal) -> Text {
   match refusal {
     :steam_at_limit => "The steam plant can't be ordered any further."
