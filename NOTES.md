@@ -1,7 +1,7 @@
 # Notes
 
 ## Open questions
-- Should double speed shorten the warning before a trip? The ticket has waits run down sooner, but then a line could trip after 6 seconds, and rule 2 promises 12. The rule is kept: the clock runs at normal speed for the first 12 seconds of each line's warning. That includes a mild overload, since it can get worse at any moment. So a well-played night takes about 3¼ to 3¾ minutes, and only one with no overloads takes three.
+None.
 
 ## Rules that must always hold
 1. Power divides among the lines that remain. A line that's out carries nothing, and no power appears or vanishes on the way.
@@ -36,6 +36,7 @@
 - Presses of a steam key are told as one order if they go the same way within 10 minutes, with no other event between them.
 - If a line or a town was switched the same way several times, only the last time is blamed.
 - The advice for a piece with no generator is whatever would have left it a generator, even one too small for its towns, with the best first. Relighting the steam plant counts if it tripped more than 15 minutes before.
+- Reclosing a line may be advised even where that could only have ended the blackout.
 - Towns that go dark in different pieces, or lose their generators by different events, keep their own stories.
 - A tripped line cools for 8 minutes, and a tree takes 35 to 50 to clear. A line that a branch hit can be reclosed at once.
 - A line's countdown assumes that its flow stays the same. It shortens if the overload gets worse, but never to less than 12 seconds from its start.
@@ -52,9 +53,10 @@
 - The hospital has no backup of its own, and a blackout counts even if it began and ended within one pause.
 - Times in the dark are rounded up to the minute. The score weighs towns by their people, and any night that kept the hospital beats any that didn't.
 - Nothing is saved. The best score for each storm lasts until the program ends.
+- Q at the report quits at once. Alt with a letter may count as Esc and then that letter.
 - The clock stops during the briefing, the question about leaving and a look back, and while the terminal is too small.
 - X at the desk turns double speed on or off, and nothing else does. It starts off, and X ends neither a pause nor a skip. Two of the island's minutes then pass in a second, and a skip is as fast as ever.
-- At double speed, the clock runs at normal speed while any line is in the first 12 seconds of its warning. The rest of a longer countdown runs at double speed, and so does a sinking or racing frequency.
+- At double speed, the clock runs at normal speed while any line is in the first 12 seconds of its warning, however mild the overload. The rest of a longer countdown runs at double speed, and so does a sinking or racing frequency.
 - The desk's top row shows "×2" while double speed is on, even in a pause, a skip or those 12 seconds. A look back doesn't show it.
 - A wait that's shown in seconds counts the island's minutes, so it runs down sooner at double speed.
 - A gauge always has a whole name, its supply and its demand. Where they don't fit, it uses the map's name, and then the nearest whole megawatts.

@@ -261,7 +261,7 @@ test "each named event mattered, however deep a shortage there was before the ov
   var idle = idle_causes(walked_away(number, orders))
 
   // Gusts that do overload it count as enough, even if that wouldn't have lasted until a trip.
-  // That's an open question in NOTES.md.
+  // That's one of the limits in README.md.
   if first_squall_overloads(number, orders) { idle.retain(cause => not cause.starts_with("Gusts")) }
   expect idle == []
 }
