@@ -3,7 +3,7 @@ import ./island { Town }
 import ./journal { Remedy }
 import ./night { Night, Order }
 import ./playthrough
-import ./scenes { all_orders, events, night_with, run_until, switching, tree, walked_away }
+import ./scenes { all_orders, events, night_with, obey_at, run_until, switching, tree, walked_away }
 import ./storm { Storm, StormNumber }
 
 // The chain behind that town's last blackout, in a few words for each event.
@@ -29,11 +29,6 @@ fn brief(event: Event) -> Text {
     :reconnected(town) => "light {town.name}"
     else => "{event}"
   }
-}
-
-fn obey_at(edit night: Night, minute: Int, orders: [Order]) {
-  run_until(edit night, minute)
-  for order in orders { night.obey(order) }
 }
 
 test "a cascade is traced back to its tree, past one that did no harm" {

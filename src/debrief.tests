@@ -1,6 +1,6 @@
 import random
 import ./night { Order }
-import ./scenes { night_with, run_until, some_order, switching, tree, walked_away }
+import ./scenes { night_with, obey_at, run_until, some_order, switching, tree, walked_away }
 import ./storm { Storm, StormNumber }
 
 fn page_text(night: Night) -> Text {
@@ -9,9 +9,7 @@ fn page_text(night: Night) -> Text {
 
 test "the page tells who was dark, for how long and why" {
   var night = night_with([tree(1, :g), tree(5, :i), tree(30, :m)])
-  run_until(edit night, 65)
-  night.obey(:switch_line(:g))
-  night.obey(:switch_town(:hospital))
+  obey_at(edit night, 65, [:switch_line(:g), :switch_town(:hospital)])
   text = page_text(night)
   expect text.contains("The hospital was dark for 35 min.")
   expect text.contains("Hospital      300        35 min   ■■■····■■")
@@ -40,13 +38,13 @@ test "a night with no blackout says so" {
 
 test "the hospital didn't stay lit if it was off for a moment" {
   var night = night_with([])
-  for _ in 0..2 { night.obey(:switch_town(:hospital)) }
+  obey_at(edit night, 0, [:switch_town(:hospital); 2])
   expect page_text(night).contains("The hospital was dark for a moment.")
 }
 
 test "a moment in the dark at midnight shows in that town's timeline" {
   var night = night_with([])
-  for _ in 0..2 { night.obey(:switch_town(:hospital)) }
+  obey_at(edit night, 0, [:switch_town(:hospital); 2])
   expect page_text(night).contains("a moment   ·■■■")
 }
 
@@ -68,10 +66,8 @@ test "a timeline marks every ten minutes that a blackout touched, and no others"
 
 test "a second collapse is traced through the first, whose advice isn't repeated" {
   var night = night_with([], gusts_from: 1)
-  run_until(edit night, 20)
-  night.obey(:switch_diesel(:south_diesel))
-  run_until(edit night, 30)
-  night.obey(:switch_town(:old_town))
+  obey_at(edit night, 20, [:switch_diesel(:south_diesel)])
+  obey_at(edit night, 30, [:switch_town(:old_town)])
   run_until(edit night, 90)
   text = page_text(night)
   expect text.count("Gusts shut down") == 2 and text.count("more steam sooner") == 1
@@ -86,7 +82,7 @@ test "towns that are stranded together share a line" {
 
 test "a steam order is told whole, even if its first presses did the harm" {
   var night = night_with([tree(30, :c), tree(30, :f), tree(30, :l)])
-  for _ in 0..5 { night.obey(:more_steam) }
+  obey_at(edit night, 0, [:more_steam; 5])
   run_until(edit night, 90)
   expect page_text(night).count("You ordered steam") == 1
   expect page_text(night).contains("00:00  You ordered steam up from 20 to 30 MW")
@@ -94,11 +90,9 @@ test "a steam order is told whole, even if its first presses did the harm" {
 
 test "presses that came after a blackout aren't told as a part of its cause" {
   var night = night_with([])
-  for _ in 0..3 { night.obey(:less_steam) }
-  run_until(edit night, 7)
-  night.obey(:switch_town(:harbor))
-  run_until(edit night, 8)
-  for _ in 0..5 { night.obey(:less_steam) }
+  obey_at(edit night, 0, [:less_steam; 3])
+  obey_at(edit night, 7, [:switch_town(:harbor)])
+  obey_at(edit night, 8, [:less_steam; 5])
   expect page_text(night).contains("00:00  You ordered steam down from 20 to 14 MW")
 }
 
@@ -126,13 +120,9 @@ test "towns that lose their last generator together share a story, with the dies
 
 test "diesels that were only just stopped are in the story of all the towns of their piece" {
   var night = Night(Storm(7))
-  for minute in [0, 7] {
-    run_until(edit night, minute)
-    night.obey(:switch_diesel(:north_diesel))
-    night.obey(:switch_diesel(:south_diesel))
-  }
-
-  for order in switching([:a, :e, :h]) { night.obey(order) }
+  diesels: List<Order> = [:switch_diesel(:north_diesel), :switch_diesel(:south_diesel)]
+  obey_at(edit night, 0, diesels)
+  obey_at(edit night, 7, diesels + switching([:a, :e, :h]))
   run_until(edit night, 360)
   expect story_texts(night) == [
     [
@@ -152,7 +142,7 @@ test "diesels that were only just stopped are in the story of all the towns of t
 
 test "towns that are stranded in one pause by different orders keep their own stories" {
   var night = night_with([])
-  for order in switching([:g, :m, :j, :l]) { night.obey(order) }
+  obey_at(edit night, 0, switching([:g, :m, :j, :l]))
   expect story_texts(night).map(story => Text(story.cut(':').0)) == ["Hospital", "Sandend"]
 }
 
@@ -167,11 +157,8 @@ test "a town that has lost its last generator is advised to start one, and not t
 
 test "a town that's stranded beside a cold steam plant is advised to relight it" {
   var night = night_with([], gusts_from: 1)
-  run_until(edit night, 20)
-  night.obey(:switch_diesel(:south_diesel))
-  run_until(edit night, 60)
-  night.obey(:switch_town(:hospital))
-  night.obey(:switch_diesel(:south_diesel))
+  obey_at(edit night, 20, [:switch_diesel(:south_diesel)])
+  obey_at(edit night, 60, [:switch_town(:hospital), :switch_diesel(:south_diesel)])
   [_, stranding] = story_texts(night) else panic("there aren't two stories")
   expect stranding.contains("relighting the steam plant sooner")
 }
@@ -197,9 +184,8 @@ test "a cut is still offered under a collapse, and lines that only shed a town a
 
 test "a collapse that took one town doesn't advise cutting it off, but one that took five does" {
   var night = Night(Storm(148))
-  for order in [Order.switch_line(:f), :switch_diesel(:south_diesel)] { night.obey(order) }
-  run_until(edit night, 14)
-  for town in [Town.harbor, :sandend, :hospital] { night.obey(:switch_town(town)) }
+  obey_at(edit night, 0, [:switch_line(:f), :switch_diesel(:south_diesel)])
+  obey_at(edit night, 14, [:switch_town(:harbor), :switch_town(:sandend), :switch_town(:hospital)])
   run_until(edit night, 360)
   expect story_texts(night).any(
     story => story.ends_with(

@@ -1,4 +1,4 @@
-import ./scenes { events, night_with, run_until, tree }
+import ./scenes { events, night_with, obey_at, run_until, tree }
 import ./storm { StormNumber }
 import ./units { tick_period }
 
@@ -54,20 +54,15 @@ test "demand rises when the heaters come on" {
 
 test "cutting off a neighborhood during the warning saves the line" {
   var night = night_with([tree(1, :e)])
-  run_until(edit night, 8)
-  night.obey(:switch_town(:harbor))
-  night.obey(:less_steam)
+  obey_at(edit night, 8, [:switch_town(:harbor), :less_steam])
   run_until(edit night, 55)
   expect night.line_state(:h) is :closed and night.warning(:h) is none
 }
 
 test "both diesels, started soon after the gusts, keep everyone lit until the fuel runs out" {
   var night = night_with([], gusts_from: 1)
-  run_until(edit night, 5)
-  night.obey(:switch_diesel(:north_diesel))
-  night.obey(:switch_diesel(:south_diesel))
-  night.obey(:more_steam)
-  night.obey(:more_steam)
+  obey_at(edit night, 5, [:switch_diesel(:north_diesel), :switch_diesel(:south_diesel)])
+  obey_at(edit night, 5, [:more_steam; 2])
   run_until(edit night, 130)
   expect Town.all.all(town => night.is_lit(town))
   run_until(edit night, 160)
@@ -80,9 +75,7 @@ test "a line can't be reclosed under a tree or while it's hot" {
   run_until(edit night, 26)
   expect night.obey(:switch_line(:e)) fails :under_tree(:e, 140)
   expect night.obey(:switch_line(:h)) fails :still_hot(:h, 29)
-  run_until(edit night, 61)
-  night.obey(:switch_line(:e))
-  night.obey(:switch_line(:h))
+  obey_at(edit night, 61, [:switch_line(:e), :switch_line(:h)])
   expect night.grid.closed.all(is_closed => is_closed)
 }
 
@@ -93,8 +86,7 @@ test "after a collapse, a diesel can bring the hospital back" {
   expect night.obey(:less_steam) fails :steam_is_down
   night.obey(:switch_diesel(:south_diesel))
   night.obey(:more_steam)
-  run_until(edit night, 26)
-  night.obey(:switch_town(:hospital))
+  obey_at(edit night, 26, [:switch_town(:hospital)])
   run_until(edit night, 100)
   expect night.is_lit(:hospital) and night.steam.offer() == 4000
   expect night.obey(:less_steam) fails :steam_at_limit

@@ -1,4 +1,4 @@
-// Hand-made weather for tests.
+// Helpers for tests that set a scene by hand: its weather, its orders, and what came of them.
 import random
 import ./island { Line, Town }
 import ./journal { Event }
@@ -21,12 +21,18 @@ pub fn run_until(edit night: Night, minute: Int) {
   while night.tick < minutes(minute) { night.advance() }
 }
 
+// Runs the night on to that minute, and gives these orders. None of them may be refused.
+pub fn obey_at(edit night: Night, minute: Int, orders: [Order]) {
+  run_until(edit night, minute)
+  for order in orders { night.obey(order) }
+}
+
 pub fn events(night: Night) -> List<Event> { night.journal.entries.map(entry => entry.event) }
 
 // A whole night of that storm, for a dispatcher who gives these orders at midnight and walks away.
 pub fn walked_away(number: StormNumber, orders: [Order]) -> Night {
   var night = Night(Storm(number))
-  for order in orders { night.obey(order) }
+  obey_at(edit night, 0, orders)
   run_until(edit night, 360)
   night
 }
