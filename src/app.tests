@@ -1,8 +1,9 @@
 // Checks sittings with takeovers against a slow model, which keeps only the orders, and plays them
 // again from midnight.
 import random
+import ./drawn { some_order }
 import ./playthrough
-import ./scenes { expect_same_night, some_order }
+import ./scenes { expect_same_night }
 import ./units { dawn, tick_period }
 import ./wording
 

@@ -1,9 +1,10 @@
 import random
+import ./drawn { all_orders, play_steps, play_ticks, some_town }
 import ./island { Town }
 import ./journal { Remedy }
 import ./night { Night, Order }
 import ./playthrough
-import ./scenes { all_orders, events, night_with, obey_at, run_until, switching, tree, walked_away }
+import ./scenes { events, night_with, obey_at, run_until, switching, tree, walked_away }
 import ./storm { Storm, StormNumber }
 
 // The chain behind that town's last blackout, in a few words for each event.
@@ -546,25 +547,12 @@ fn can_add_to_a_shortage(event: Event) -> Bool {
 
 // Towns go off and on as demand rises, for a dispatcher who otherwise plays by rules of thumb.
 fn night_of_switched_towns(number: StormNumber) -> Night {
-  var night = Night(Storm(number)), rng = random.new(number)
-  while not night.is_over() {
+  var rng = random.new(number)
+  play_ticks(Night(Storm(number)), night => {
     is_rise_near = Demand.all[1..].any(level => (level.starts_at - night.tick).abs() < minutes(15))
-    order: Order? = if is_rise_near and rng.below(4) == 0 {
-      :switch_town(Town.all[rng.below(Town.all.size)])
-    } else if rng.below(4) == 0 {
-      playthrough.next_order(night)
-    } else {
-      none
-    }
-
-    if order is some(given) {
-      night.obey(given) catch _ {}
-    }
-
-    night.advance()
-  }
-
-  night
+    if is_rise_near and rng.below(4) == 0 { return :switch_town(some_town(edit rng)) }
+    if rng.below(4) == 0 { playthrough.next_order(night) } else { none }
+  })
 }
 
 test "a shortage is blamed only on what could take away supply or add demand" {
@@ -598,19 +586,14 @@ test "every failure has a cause, in whichever tick its cause is mended" {
 // The night as it stood each time that towns had just been stranded, under orders given at random.
 fn strandings(number: StormNumber) -> List<Night> {
   orders = all_orders()
-  var night = Night(Storm(number)), rng = random.new(number), moments = List<Night>()
-  while not night.is_over() {
-    known = night.journal.entries.size
-    if rng.below(8) == 0 {
-      night.obey(orders[rng.below(orders.size)]) catch _ {}
-    } else {
-      night.advance()
-    }
-
-    if night.journal.entries[known..].last()?.event is some(:went_dark(_, :stranded, _)) {
-      moments.push(night)
-    }
-  }
+  var rng = random.new(number), moments = List<Night>()
+  _ = play_steps(
+    Night(Storm(number)),
+    _ => if rng.below(8) == 0 { orders[rng.below(orders.size)] } else { none },
+    step => if step.events().last() is some(:went_dark(_, :stranded, _)) {
+      moments.push(step.after)
+    },
+  )
 
   moments
 }

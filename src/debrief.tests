@@ -1,6 +1,7 @@
 import random
+import ./drawn { play_steps, some_order }
 import ./night { Order }
-import ./scenes { night_with, obey_at, run_until, some_order, switching, tree, walked_away }
+import ./scenes { night_with, obey_at, run_until, switching, tree, walked_away }
 import ./storm { Storm, StormNumber }
 
 fn page_text(night: Night) -> Text {
@@ -229,24 +230,22 @@ test "two cuts that tripped a line between them are both named" {
 // A night of orders at random, with the ticks that each town was seen to spend in the dark, or none
 // if it was never seen dark, even within a pause.
 fn watched_night(number: StormNumber) -> (Night, List<Int?>) {
-  var night = Night(Storm(number)), rng = random.new(number)
-  var seen: List<Int?> = [none; island.town_count]
-  while not night.is_over() {
-    is_tick = rng.below(if night.tick < 8 { 3 } else { 40 }) > 0
-    for at, town in Town.all {
-      if is_tick and seen[at] is some(ticks) and not night.is_lit(town) { seen[at] = ticks + 1 }
-    }
-
-    if is_tick {
-      night.advance()
+  var rng = random.new(number), seen: List<Int?> = [none; island.town_count]
+  night = play_steps(
+    Night(Storm(number)),
+    now => if rng.below(if now.tick < 8 { 3 } else { 40 }) == 0 {
+      some_order(edit rng)
     } else {
-      night.obey(some_order(edit rng)) catch _ {}
-    }
+      none
+    },
+    step => for at, town in Town.all {
+      if step.order is none and seen[at] is some(ticks) and not step.before.is_lit(town) {
+        seen[at] = ticks + 1
+      }
 
-    for at, town in Town.all {
-      if not night.is_lit(town) and seen[at] is none { seen[at] = 0 }
-    }
-  }
+      if not step.after.is_lit(town) and seen[at] is none { seen[at] = 0 }
+    },
+  )
 
   (night, seen)
 }

@@ -1,7 +1,9 @@
 // Whole nights, played by rules of thumb, to check that the game is neither hopeless nor trivial.
+import ./drawn { play_ticks }
 import ./island { DieselPlant, Line, Town }
 import ./night { Night, Order }
 import ./report { Report, Score }
+import ./scenes { walked_away }
 import ./storm { Storm, StormNumber }
 import ./units { minutes }
 
@@ -102,23 +104,17 @@ fn steam_order(night: Night) -> Order? {
 
 // The dispatcher presses at most two keys a second, and never pauses.
 fn played(number: StormNumber) -> Night {
-  var night = Night(Storm(number))
-  while not night.is_over() {
-    if night.tick % 2 == 0 and next_order(night) is some(order) {
-      night.obey(order) catch _ {}
-    }
-
-    night.advance()
-  }
-
-  night
+  play_ticks(Night(Storm(number)), night => if night.tick % 2 == 0 {
+    next_order(night)
+  } else {
+    none
+  })
 }
 
 fn score(night: Night) -> Score { Report(night.journal.entries).score() }
 
 test "a dispatcher who does nothing loses the island" {
-  var night = Night(Storm(each(1..=40)))
-  while not night.is_over() { night.advance() }
+  night = walked_away(each(1..=40), [])
   expect not score(night).kept_hospital and score(night).lit_share < 300
 }
 

@@ -1,12 +1,13 @@
 // Judges each cause in a story by playing the night again without it. This shares nothing with
 // causes.stet, which looks only at a copy of one moment.
 import random
+import ./drawn { play_ticks, some_order, some_town }
 import ./generators { diesel_start_ticks, relight_ticks }
 import ./grid { Balance, towns_in }
 import ./island { Demand, Line, Town }
 import ./journal { Entry, EntryId, Event }
 import ./night { Night, Order, limit_demand, refuel, set_rating }
-import ./scenes { events, run_until, some_order, walked_away }
+import ./scenes { events, run_until, walked_away }
 import ./storm { Storm, StormNumber, restart_speed }
 import ./units { clock_text, dawn, minutes, ticks_per_minute }
 import ./wording
@@ -232,14 +233,20 @@ fn idle_causes(night: Night) -> List<Text> {
   idle
 }
 
-// Any storm, with a few orders at midnight and a few more in the night.
-fn drawn_night(seed: Int) -> Night {
-  var rng = random.new(seed)
+// Any storm, at midnight, after a few orders.
+fn drawn_midnight(edit rng: random.Rng) -> Night {
   var night = Night(Storm(1 + rng.below(storm.max_number)))
   for _ in 0..rng.between(1, 4) {
     night.obey(some_order(edit rng)) catch _ {}
   }
 
+  night
+}
+
+// The dispatcher gives a few more orders in the night.
+fn drawn_night(seed: Int) -> Night {
+  var rng = random.new(seed)
+  var night = drawn_midnight(edit rng)
   for _ in 0..rng.below(3) {
     run_until(edit night, night.tick / ticks_per_minute + rng.below(120))
     night.obey(some_order(edit rng)) catch _ {}
@@ -284,21 +291,12 @@ fn first_squall_overloads(number: StormNumber, orders: [Order]) -> Bool {
 // Any storm, for a dispatcher who answers each alarm by cutting off towns at random.
 fn night_of_cuts(seed: Int) -> Night {
   var rng = random.new(seed)
-  var night = Night(Storm(1 + rng.below(storm.max_number)))
-  for _ in 0..rng.between(1, 4) {
-    night.obey(some_order(edit rng)) catch _ {}
-  }
-
-  while not night.is_over() {
-    town = Town.all[rng.below(Town.all.size)]
-    if rng.below(20) == 0 and night.is_lit(town) and has_alarm(night) {
-      night.obey(:switch_town(town))
-    }
-
-    night.advance()
-  }
-
-  night
+  midnight = drawn_midnight(edit rng)
+  play_ticks(midnight, night => {
+    town = some_town(edit rng)
+    is_cutting = rng.below(20) == 0 and night.is_lit(town) and has_alarm(night)
+    if is_cutting { :switch_town(town) } else { none }
+  })
 }
 
 fn has_alarm(night: Night) -> Bool {

@@ -1,47 +1,27 @@
 // Watches whole nights from outside, and checks each tick against the rules in NOTES.md. What it
 // expects is worked out from the equipment, and not from the night's own Grid.
 import random
+import ./drawn { Step, play_steps, some_order }
 import ./frequency { governed_output }
 import ./generators { Steam }
 import ./grid { Grid }
 import ./island { Line, Plant, Site, Town, line_count }
-import ./journal { Entry, EntryId, Event, Remedy }
+import ./journal { EntryId, Event, Remedy }
 import ./network { Closed, Flows, reachable }
-import ./night { Night, Order }
+import ./night { Night }
 import ./playthrough
-import ./scenes { some_order }
 import ./storm { Storm, StormNumber }
-
-// One tick or one order. `order` is none for a tick.
-data Step { before: Night, order: Order?, after: Night }
-
-fn Step.entries(self) -> List<Entry> { @after.journal.entries[@before.journal.entries.size..] }
-fn Step.events(self) -> List<Event> { @entries().map(entry => entry.event) }
 
 // Plays that storm by rules of thumb, with slips and long absences. An island that's left to random
 // keys soon goes dark, but this one splits with power on both sides, and comes back after a
 // collapse.
 fn watch(number: StormNumber, check: fn(Step)) {
-  var night = Night(Storm(number)), rng = random.new(number), is_at_desk = true
-  while not night.is_over() {
+  var rng = random.new(number), is_at_desk = true
+  _ = play_steps(Night(Storm(number)), night => {
     if rng.below(150) == 0 { is_at_desk = not is_at_desk }
-    order: Order? = if rng.below(40) == 0 {
-      some_order(edit rng)
-    } else if is_at_desk and rng.below(3) == 0 {
-      playthrough.next_order(night)
-    } else {
-      none
-    }
-
-    before = copy night
-    if order is some(given) {
-      night.obey(given) catch _ {}
-    } else {
-      night.advance()
-    }
-
-    check(Step { before, order, after: night })
-  }
+    if rng.below(40) == 0 { return some_order(edit rng) }
+    if is_at_desk and rng.below(3) == 0 { playthrough.next_order(night) } else { none }
+  }, check)
 }
 
 fn closed_lines(night: Night) -> Closed {

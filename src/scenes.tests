@@ -1,5 +1,4 @@
 // Helpers for tests that set a scene by hand: its weather, its orders, and what came of them.
-import random
 import ./island { Line, Town }
 import ./journal { Event }
 import ./night { Night, Order }
@@ -38,25 +37,6 @@ pub fn walked_away(number: StormNumber, orders: [Order]) -> Night {
 }
 
 pub fn switching(lines: [Line]) -> List<Order> { lines.map(line => Order.switch_line(line)) }
-
-// Every order that has a key.
-pub fn all_orders() -> List<Order> {
-  switching(Line.all)
-    + Town.all.map(town => Order.switch_town(town))
-    + [:more_steam, :less_steam, :switch_diesel(:north_diesel), :switch_diesel(:south_diesel)]
-}
-
-// An order at random. Most of them add power or shed a town, so that the island outlasts the first
-// squall and meets the splits and the trips that come later.
-pub fn some_order(edit rng: random.Rng) -> Order {
-  choices: List<Order> = match rng.below(3) {
-    0 => [:more_steam, :more_steam, :switch_diesel(:north_diesel), :switch_diesel(:south_diesel)]
-    1 => Town.all.map(town => Order.switch_town(town))
-    else => all_orders()
-  }
-
-  choices[rng.below(choices.size)]
-}
 
 // A Night has no `==`, since its relays keep a record for the prover. A relay's heat shows in how
 // long it would bear the least overload.
