@@ -73,7 +73,7 @@ test "after any takeovers, the night and its past are those of the orders that w
 
   expect_same_night(app.night, straight)
   :debrief(page) = app.screen else panic("there's no report")
-  expect stories(page.value) == stories(debrief.rows(straight, none))
+  expect below_summary(page.value) == below_summary(debrief.rows(straight, none))
 }
 
 // This counts real time, for a player who changes speed and gives orders in mid-warning too.
@@ -110,7 +110,7 @@ test "at any speed a trip follows 12 seconds of warning, and the report is that 
 }
 
 // The page from the table of towns on.
-fn stories(page: [Row]) -> List<Row> {
+fn below_summary(page: [Row]) -> List<Row> {
   top = page.find_where(row => row.first() is some(run) and run.text.starts_with("Town "))
     else panic("there's no table")
   page[top..]

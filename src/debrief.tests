@@ -4,8 +4,21 @@ import ./night { Order }
 import ./scenes { night_with, obey_at, run_until, switching, tree, walked_away }
 import ./storm { Storm, StormNumber }
 
-fn page_text(night: Night) -> Text {
-  rows(night, none).map(row => row.map(part => part.text).join("")).join("\n")
+pub fn plain_text(page: [Row]) -> Text {
+  page.map(row => row.map(part => part.text).join("")).join("\n")
+}
+
+fn page_text(night: Night) -> Text { plain_text(rows(night, none)) }
+
+// The page's stories, as they're printed.
+fn printed_stories(night: Night) -> List<Text> {
+  text = page_text(night).cut_text("Why the lights went out").1 else return []
+  text.trim().split_text("\n\n").map(story => Text(story))
+}
+
+// The same, each with its wrapped lines joined up.
+fn story_texts(night: Night) -> List<Text> {
+  printed_stories(night).map(story => story.words().list().join(" "))
 }
 
 test "the page tells who was dark, for how long and why" {
@@ -95,12 +108,6 @@ test "presses that came after a blackout aren't told as a part of its cause" {
   obey_at(edit night, 7, [:switch_town(:harbor)])
   obey_at(edit night, 8, [:less_steam; 5])
   expect page_text(night).contains("00:00  You ordered steam down from 20 to 14 MW")
-}
-
-// The page's stories, each with its wrapped lines joined up.
-fn story_texts(night: Night) -> List<Text> {
-  text = page_text(night).cut_text("Why the lights went out").1 else return []
-  text.trim().split_text("\n\n").map(story => story.words().list().join(" "))
 }
 
 test "towns that lose their last generator together share a story, with the diesel that ran dry" {
@@ -299,8 +306,7 @@ test "every blackout has a story on the page, with the events of its chain and n
 ) {
   night = watched_night(number).0
   entries = night.journal.entries
-  page = page_text(night).cut_text("Why the lights went out").1 else ""
-  printed = page.trim().split_text("\n\n").map(told_events)
+  printed = printed_stories(night).map(told_events)
   for id, entry in entries {
     :went_dark(town, _, _) = entry.event else continue
     causes = night.journal.chain(id).filter(cause => cause != id).map(cause => entries[cause])
@@ -344,8 +350,7 @@ fn night_of_slow_presses(number: StormNumber) -> Night {
 
 test "a story runs forward, and a steam order in it was complete before its next line" {
   night = night_of_slow_presses(each(1..=40))
-  page = page_text(night).cut_text("Why the lights went out").1 else ""
-  for story in page.trim().split_text("\n\n").map(told_events) {
+  for story in printed_stories(night).map(told_events) {
     for at in 1..story.size {
       (line, time, next_time) = (story[at - 1], story[at - 1][..5], story[at][..5])
       expect time <= next_time

@@ -438,7 +438,7 @@ test "a takeover undoes a collapse, and its practice night isn't the best" {
 
 fn Sitting.whole_report(self) -> Text {
   :debrief(page) = @app.screen else panic("it isn't dawn")
-  page.value.map(row => row.map(part => part.text).join("")).join("\n")
+  debrief.plain_text(page.value)
 }
 
 test "a countdown carries on after a takeover, and the warning before it counts" {
