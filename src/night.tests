@@ -1,3 +1,5 @@
+import ./drawn { Step }
+import ./rules { check_weather }
 import ./scenes { events, night_with, obey_at, run_until, tree }
 import ./storm { StormNumber }
 import ./units { tick_period }
@@ -93,8 +95,8 @@ test "after a collapse, a diesel can bring the hospital back" {
 }
 
 // Watches a night from outside, as the player does, and checks each tick against the rules.
-fn watch_tick(edit night: Night, edit warned: List<Int>) {
-  (shown, known) = (night.grid.flows(), night.journal.entries.size)
+fn watch_tick(edit night: Night, edit warned: List<Int>, weather: Storm) {
+  (before, shown) = (copy night, night.grid.flows())
   for at, line in Line.all {
     warned[at] = if shown[at].abs() > line.rating { warned[at] + 1 } else { 0 }
     if warned[at] > 0 { expect night.warning(line) is not none }
@@ -103,7 +105,9 @@ fn watch_tick(edit night: Night, edit warned: List<Int>) {
   }
 
   night.advance()
-  for entry in night.journal.entries[known..] {
+  step = Step { before, order: none, after: night }
+  check_weather(weather, step)
+  for entry in step.entries() {
     :line_tripped(line, flow, warned_ticks) = entry.event else continue
     expect flow == shown[Int(line)].abs()
     expect warned_ticks == warned[Int(line)] and tick_period * warned_ticks >= 12s
@@ -118,26 +122,22 @@ test "the rules hold all night, whatever the dispatcher does" (
   number: StormNumber,
   moves: List<(u8, Order)>,
 ) {
-  var night = Night(Storm(number)), warned = List.filled(Line.all.size, 0)
+  weather = Storm(number)
+  var night = Night(weather), warned = List.filled(Line.all.size, 0)
   for (wait, order) in moves {
-    for _ in 0..min(Int(wait), dawn - 1 - night.tick) { watch_tick(edit night, edit warned) }
-    (grid_before, entries_before) = (night.grid, night.journal.entries.size)
-    night.obey(order) catch _ {
-      expect night.grid == grid_before and night.journal.entries.size == entries_before
+    for _ in 0..min(Int(wait), dawn - 1 - night.tick) {
+      watch_tick(edit night, edit warned, weather)
     }
+
+    before = copy night
+    night.obey(order) catch _ {
+      expect night.grid == before.grid and night.journal.entries == before.journal.entries
+    }
+
+    check_weather(weather, Step { before, order, after: night })
   }
 
-  while not night.is_over() { watch_tick(edit night, edit warned) }
-
-  // The trees fall just as they do for any other dispatcher.
-  fallen = night.journal.entries.filter_map(entry => if entry.event is :tree_fell(line, _) {
-    (entry.tick, line)
-  } else {
-    none
-  })
-
-  planned = Storm(number).strikes.filter(strike => strike.debris is :tree(_))
-  expect fallen == planned.map(strike => (strike.tick, strike.line))
+  while not night.is_over() { watch_tick(edit night, edit warned, weather) }
 }
 
 test "steam can be relit beside a wind farm that was left spinning fast" {

@@ -202,31 +202,35 @@ fn is_gusty(weather: Storm, tick: Int) -> Bool {
   weather.squalls.any(squall => squall.start <= tick < squall.end)
 }
 
+fn trees(events: [Event]) -> List<Event> { events.filter(event => event is :tree_fell(_, _)) }
+
+pub fn check_weather(weather: Storm, step: Step) {
+  (night, came) = (step.after, step.events().filter(is_weather))
+  due = if step.order is none { due_weather(weather, step) } else { [] }
+  expect came.size == due.size and due.all(event => came.has(event)) and trees(came) == trees(due)
+
+  // They take effect too, and no order can put that off or end it early.
+  for event in came {
+    if event is :branch_hit(line) { expect night.line_state(line) is :open }
+  }
+
+  for line in Line.all {
+    is_down = weather.strikes.any(
+      strike => strike.line == line
+        and strike.debris is :tree(cleared_at)
+        and strike.tick <= night.tick < cleared_at
+    )
+    expect (night.line_state(line) is :under_tree(_)) == is_down
+  }
+
+  expect not is_gusty(weather, night.tick) or night.wind.offer is none
+}
+
 test "trees, branches and gusts come when the storm says, whatever the dispatcher does" (
   number: StormNumber,
 ) {
   weather = Storm(number)
-  watch(number, step => {
-    (night, came) = (step.after, step.events().filter(is_weather))
-    due = if step.order is none { due_weather(weather, step) } else { [] }
-    expect came.size == due.size and due.all(event => came.has(event))
-
-    // They take effect too, and no order can put that off or end it early.
-    for event in came {
-      if event is :branch_hit(line) { expect night.line_state(line) is :open }
-    }
-
-    for line in Line.all {
-      is_down = weather.strikes.any(
-        strike => strike.line == line
-          and strike.debris is :tree(cleared_at)
-          and strike.tick <= night.tick < cleared_at
-      )
-      expect (night.line_state(line) is :under_tree(_)) == is_down
-    }
-
-    expect not is_gusty(weather, night.tick) or night.wind.offer is none
-  })
+  watch(number, step => check_weather(weather, step))
 }
 
 // What that line carries once the frequency has had all the time that it needs.
