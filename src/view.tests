@@ -1,37 +1,17 @@
 import ./scenes { expect_same_night }
+import ./sitting {
+  Sitting, all_towns, desk_rows, escape, left, page_down, page_up, paused_at_midnight, right, up,
+}
 import ./storm { StormNumber }
 import ./units { minutes }
-
-// A game on a screen with no terminal.
-type Sitting { app: App, session: ui.Session }
-
-fn Sitting.new(number: StormNumber = 1) -> Sitting {
-  Sitting { app: App(number), session: ui.Session((80, 24)) }
-}
-
-fn Sitting.screen(edit self) -> Text {
-  @session.render((edit provider) => with ui.View = edit provider { show(edit @app) }).text()
-}
-
-fn Sitting.press(edit self, keys: Str) {
-  @session.send_keys(keys, uses_alt: false)
-  _ = @screen()
-}
-
-fn Sitting.wait(edit self, time: Duration) {
-  for _ in 0..time.ms() / tick_period.ms() {
-    @session.advance(tick_period)
-    _ = @screen()
-  }
-}
 
 test "the night starts after the briefing, at a minute a second" {
   var game = Sitting()
   game.wait(5s)
-  expect game.screen().contains("only dispatcher")
+  expect game.shows(["only dispatcher"])
   game.press(" ")
   game.wait(3s)
-  expect game.screen().contains("00:03") and game.app.night.tick == minutes(3)
+  expect game.shows(["00:03"]) and game.app.night.tick == minutes(3)
 }
 
 test "a pause, the help and the question about leaving each stop the clock" {
@@ -48,7 +28,7 @@ test "the clock stops while the terminal is too small" {
   var game = Sitting()
   game.press(" ")
   game.session.resize(each((79, 24), (80, 23)))
-  expect game.screen().contains("at least 80 by 24")
+  expect game.shows(["at least 80 by 24"])
   game.wait(5s)
   expect game.app.night.tick == 0
 }
@@ -67,14 +47,14 @@ test "single keys give orders, even in a pause" {
   )
   var game = Sitting()
   game.press("  " + keys)
-  expect game.screen().contains(shown) and game.screen().contains("PAUSED")
+  expect game.shows([shown, "PAUSED"])
 }
 
 test "a shortage sounds an alarm" {
   var game = Sitting()
   game.press(" a")
   game.wait(5s)
-  expect game.screen().contains("Old Town grid is 10.0 MW short")
+  expect game.shows(["Old Town grid is 10.0 MW short"])
 }
 
 test "skipping stops at the first event" {
@@ -101,13 +81,13 @@ test "an idle piece that was left spinning fast doesn't prevent skipping" {
   game.wait(8s)
   game.press("\t")
   game.wait(tick_period)
-  expect game.screen().contains("53.") and game.screen().contains("SKIP")
+  expect game.shows(["53.", "SKIP"])
 }
 
 test "leaving in the night asks first, and can retry the storm" {
   var game = Sitting(7)
   game.press(" 4qr")
-  expect game.app.night.is_lit(:harbor) and game.screen().contains("storm 7")
+  expect game.app.night.is_lit(:harbor) and game.shows(["storm 7"])
   game.press("q")
   expect not game.session.has_quit()
   game.press("y")
@@ -118,15 +98,15 @@ test "dawn brings the report, and a retry is compared with it" {
   var game = Sitting(7)
   game.press(" 2")
   game.wait(6m)
-  expect game.screen().contains("Old Town: dark from 00:00 to dawn (6 h 00 min)")
+  expect game.shows(["Old Town: dark from 00:00 to dawn (6 h 00 min)"])
   game.press("nsa1")
-  expect game.screen().contains("Dawn report") and not game.screen().contains("best")
+  expect game.shows(["Dawn report"]) and not game.shows(["best"])
   game.press("rqw")
-  expect game.screen().contains("That beats your best")
+  expect game.shows(["That beats your best"])
   game.press("r2qw")
-  expect game.screen().contains("Your best is still")
+  expect game.shows(["Your best is still"])
   game.press("Tqw")
-  expect game.screen().contains("storm 8") and not game.screen().contains("best")
+  expect game.shows(["storm 8"]) and not game.shows(["best"])
 }
 
 test "a long report scrolls" {
@@ -138,9 +118,9 @@ test "a long report scrolls" {
   }
 
   game.press("qw")
-  expect not game.screen().contains("collapsed")
+  expect not game.shows(["collapsed"])
   game.press("\x1b[6~".repeat(9))
-  expect game.screen().contains("collapsed")
+  expect game.shows(["collapsed"])
 }
 
 test "any keys can be pressed, on a screen of any size" (
@@ -202,29 +182,16 @@ test "a line that trips has had its countdown on the screen for 12 seconds" {
   expect trips > 0
 }
 
-const left = "\x1b[D"
-const right = "\x1b[C"
-const up = "\x1b[A"
-const page_up = "\x1b[5~"
-const page_down = "\x1b[6~"
-const escape = "\x1b"
-
-// Whether that's the minute that is being looked back at.
-fn Sitting.looks_at(edit self, time: Str) -> Bool {
-  screen = @screen()
-  screen.contains("LOOKING BACK") and screen.starts_with(" {time} ")
-}
-
 test "the briefing and the key hints tell of Z, and a look back lists its own keys" {
   var game = Sitting()
-  expect game.screen().contains("Z      Look back") and game.screen().contains("go to the desk")
+  expect game.shows(["Z      Look back", "go to the desk"])
   game.press(" ")
-  expect game.screen().contains("Z back  ? help")
+  expect game.shows(["Z back  ? help"])
   game.press("z")
-  expect game.screen().contains("←→ minute  PgUp PgDn ten") and game.screen().contains("Z Q return")
-  expect not game.screen().contains("Space")
+  expect game.shows(["←→ minute  PgUp PgDn ten", "Z Q return"])
+  expect not game.shows(["Space"])
   game.press("zqw")
-  expect game.screen().contains("Z look back") and game.screen().contains("Q quit")
+  expect game.shows(["Z look back", "Q quit"])
 }
 
 test "a look back opens at the current minute, and stops at the ends" {
@@ -263,7 +230,7 @@ test "a look back stops the clock, takes no orders, and returns to a paused desk
   game.wait(5s)
   expect_same_night(game.app.night, night)
   expect game.app.screen is :map and not game.session.has_quit()
-  expect game.screen().contains("PAUSED") and not game.screen().contains("LOOKING BACK")
+  expect game.shows(["PAUSED"]) and not game.shows(["LOOKING BACK"])
   game.press(" ")
   game.wait(1s)
   expect game.app.night.tick == night.tick + minutes(1)
@@ -282,12 +249,6 @@ test "a look back returns to the report, scrolled as it was" {
   expect game.looks_at("05:59")
   game.press(each(escape, "z", "q"))
   expect game.screen() == scrolled and not game.session.has_quit()
-}
-
-// Without the keys, and the map's first and last rows, which have only scenery.
-fn desk_rows(screen: Text) -> List<Text> {
-  rows = screen.lines().map(row => Text(row))
-  rows[..4] + rows[5..rows.size - 5] + rows[rows.size - 4..rows.size - 1]
 }
 
 // This has a starting diesel, refusals, countdowns, a trip and a collapse.
@@ -319,13 +280,6 @@ test "each minute is shown as it was on the screen, before the orders that were 
   }
 }
 
-fn Sitting.shows(edit self, texts: [Str]) -> Bool {
-  screen = @screen()
-  texts.all(text => screen.contains(text))
-}
-
-const all_towns = "Northwick, Old Town, Highfield, Harbor, Sandend, Hospital"
-
 test "from the report, a look back opens at the lead-up to the collapse" {
   var game = Sitting(7)
   game.press(" qw")
@@ -335,11 +289,11 @@ test "from the report, a look back opens at the lead-up to the collapse" {
   screen = game.screen()
   expect game.looks_at("00:46")
   expect game.shows(["{all_towns} go dark at 01:06", "Wind farm stops in 3s", "C tree", "B→97%"])
-  expect not screen.contains("NO POWER") and not screen.contains("OFF")
+  expect not game.shows(["NO POWER"]) and not game.shows(["OFF"])
   game.press("n1 ")
   expect game.screen() == screen
   game.press(page_up.repeat(4))
-  expect game.looks_at("00:06") and not game.screen().contains("dark")
+  expect game.looks_at("00:06") and not game.shows(["dark"])
   game.press(page_up)
   expect game.looks_at("00:00")
   game.press(page_down.repeat(50))
@@ -361,7 +315,7 @@ test "the brackets jump among the lead-ups" {
   expect game.looks_at("00:52")
   game.press("[")
   expect game.looks_at("00:00") and game.shows(["Northwick goes dark at 00:00", "set at 20"])
-  expect not game.screen().contains("OFF")
+  expect not game.shows(["OFF"])
 }
 
 test "from the desk, the lead-ups are those of the blackouts so far" {
@@ -417,10 +371,10 @@ test "a takeover undoes a collapse, and its practice night isn't the best" {
   game.press(" qwz")
   expect game.shows(["Enter take over"])
   game.press("\r")
-  expect game.shows([" 00:46 ", "PAUSED"]) and not game.screen().contains("LOOKING BACK")
+  expect game.shows([" 00:46 ", "PAUSED"]) and not game.shows(["LOOKING BACK"])
   game.press("nsqw")
   expect game.shows(["power for 50.3%", "Practice: you went back once"])
-  expect not game.screen().contains("best")
+  expect not game.shows(["best"])
   expect game.shows(["Before you went back: 18.5%, without the hospital."])
   for town in Town.all {
     expect game.shows(["{town.title}: time in the dark went from 4 h 54 min to 2 h 59 min"])
@@ -433,12 +387,7 @@ test "a takeover undoes a collapse, and its practice night isn't the best" {
 
   game.press("rqw")
   expect game.shows(["Your best is still 18.5%, without the hospital."])
-  expect not game.screen().contains("Practice") and not game.screen().contains("went back")
-}
-
-fn Sitting.whole_report(self) -> Text {
-  :debrief(page) = @app.screen else panic("it isn't dawn")
-  debrief.plain_text(page.value)
+  expect not game.shows(["Practice"]) and not game.shows(["went back"])
 }
 
 test "a countdown carries on after a takeover, and the warning before it counts" {
@@ -529,18 +478,6 @@ test "a report is compared with the last one that was taken over from, until a f
   game.wait(1s)
   game.press("z\rqw")
   expect game.shows(["Practice: you went back once"]) and not game.shows(["Before you"])
-}
-
-// Storm 7, at the desk, paused at 00:00.
-fn paused_at_midnight() -> Sitting {
-  var game = Sitting(7)
-  game.press("  ")
-  game
-}
-
-fn Sitting.top_row_has(edit self, texts: [Str]) -> Bool {
-  screen = @screen()
-  texts.all(text => screen.lines()[0].contains(text))
 }
 
 test "X turns double speed on and off, and leaves a pause as it is" {
@@ -693,12 +630,6 @@ test "double speed comes back once an overload is relieved, and a new one gets i
   game.press("e")
   game.wait(12s)
   expect game.app.night.tick == minutes(17)
-}
-
-// Runs the clock until it turns to that minute.
-fn Sitting.play_to(edit self, minute: Int) {
-  if @app.is_paused { @press(" ") }
-  while @app.night.tick < minutes(minute) { @wait(tick_period) }
 }
 
 test "a refusal's wait runs down, and the refusal goes when its reason does" {
