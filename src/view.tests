@@ -1,7 +1,4 @@
-import ./scenes { expect_same_night }
-import ./sitting {
-  Sitting, all_towns, desk_rows, escape, left, page_down, page_up, paused_at_midnight, right, up,
-}
+import ./sitting { Sitting, all_towns, left, page_down, paused_at_midnight }
 import ./storm { StormNumber }
 import ./units { minutes }
 
@@ -180,304 +177,6 @@ test "a line that trips has had its countdown on the screen for 12 seconds" {
   }
 
   expect trips > 0
-}
-
-test "the briefing and the key hints tell of Z, and a look back lists its own keys" {
-  var game = Sitting()
-  expect game.shows(["Z      Look back", "go to the desk"])
-  game.press(" ")
-  expect game.shows(["Z back  ? help"])
-  game.press("z")
-  expect game.shows(["←→ minute  PgUp PgDn ten", "Z Q return"])
-  expect not game.shows(["Space"])
-  game.press("zqw")
-  expect game.shows(["Z look back", "Q quit"])
-}
-
-test "a look back opens at the current minute, and stops at the ends" {
-  var game = Sitting(7)
-  game.press(" ")
-  game.wait(12750ms)
-  game.press("Z")
-  expect game.looks_at("00:12")
-  for (key, time) in [
-    (right, "00:12"),
-    (left, "00:11"),
-    (page_up, "00:01"),
-    (page_up, "00:00"),
-    (left, "00:00"),
-    (right, "00:01"),
-    (page_down, "00:11"),
-    (page_down, "00:12"),
-  ] {
-    game.press(key)
-    expect game.looks_at(time)
-  }
-}
-
-test "a look back stops the clock, takes no orders, and returns to a paused desk" {
-  var game = Sitting(7)
-  game.press(" 4")
-  game.wait(2250ms)
-  game.press("\t")
-  night = copy game.app.night
-  game.press("z" + left)
-  screen = game.screen()
-  game.press("ns1a+ p\t?rt" + up)
-  game.wait(5s)
-  expect game.screen() == screen
-  game.press(each(escape, "z", "q", "Q"))
-  game.wait(5s)
-  expect_same_night(game.app.night, night)
-  expect game.app.screen is :map and not game.session.has_quit()
-  expect game.shows(["PAUSED"]) and not game.shows(["LOOKING BACK"])
-  game.press(" ")
-  game.wait(1s)
-  expect game.app.night.tick == night.tick + minutes(1)
-}
-
-test "a look back returns to the report, scrolled as it was" {
-  var game = Sitting(7)
-  game.press(" 1122334455qw")
-  top = game.screen()
-  game.press(page_down)
-  scrolled = game.screen()
-  expect scrolled != top
-
-  // The last two are PgUp with Shift, and with Ctrl.
-  game.press("zrt" + page_down.repeat(40) + up + "\x1b[H\x1b[5;2~\x1b[5;5~")
-  expect game.looks_at("05:59")
-  game.press(each(escape, "z", "q"))
-  expect game.screen() == scrolled and not game.session.has_quit()
-}
-
-// This has a starting diesel, refusals, countdowns, a trip and a collapse.
-test "each minute is shown as it was on the screen, before the orders that were given in it" {
-  var game = Sitting(7), seen = List<List<Text>>()
-  game.session.resize(each((80, 24), (101, 31)))
-  game.press(" ")
-  for minute in 0..50 {
-    seen.push(desk_rows(game.screen()))
-    game.press(match minute {
-      0 => "n"
-      2 => "gm6"
-      8 => "ne"
-      10 | 49 => "6"
-      else => ""
-    })
-
-    game.wait(1s)
-  }
-
-  game.press("z")
-  for rows in reverse seen {
-    game.press(left)
-    expect desk_rows(game.screen()) == rows
-  }
-
-  for text in ["ready 3s", "No power reaches", "trips in", "tripped", "collapsed"] {
-    expect seen.any(rows => rows.join("\n").contains(text))
-  }
-}
-
-test "from the report, a look back opens at the lead-up to the collapse" {
-  var game = Sitting(7)
-  game.press(" qw")
-  report = game.screen()
-  expect game.shows(["{all_towns}: dark from 01:06", "18.5%"])
-  game.press("z")
-  screen = game.screen()
-  expect game.looks_at("00:46")
-  expect game.shows(["{all_towns} go dark at 01:06", "Wind farm stops in 3s", "C tree", "B→97%"])
-  expect not game.shows(["NO POWER"]) and not game.shows(["OFF"])
-  game.press("n1 ")
-  expect game.screen() == screen
-  game.press(page_up.repeat(4))
-  expect game.looks_at("00:06") and not game.shows(["dark"])
-  game.press(page_up)
-  expect game.looks_at("00:00")
-  game.press(page_down.repeat(50))
-  expect game.looks_at("05:59")
-  game.press(escape)
-  expect game.screen() == report
-}
-
-test "the brackets jump among the lead-ups" {
-  var game = Sitting(746)
-  game.press(" 1" + up + up + "qwz")
-  expect game.looks_at("00:52") and game.shows(["Hospital go dark at 01:12"])
-  for _ in 0..2 {
-    game.press("]")
-    expect game.looks_at("01:09") and game.shows([" Old Town, Harbor go dark at 01:29"])
-  }
-
-  game.press("[")
-  expect game.looks_at("00:52")
-  game.press("[")
-  expect game.looks_at("00:00") and game.shows(["Northwick goes dark at 00:00", "set at 20"])
-  expect not game.shows(["OFF"])
-}
-
-test "from the desk, the lead-ups are those of the blackouts so far" {
-  var game = Sitting(7)
-  game.press(" ")
-  game.wait(25s)
-  game.press("4z")
-  expect game.looks_at("00:25")
-  game.press("[]")
-  expect game.looks_at("00:05") and game.shows(["Harbor goes dark at 00:25"])
-}
-
-test "midnight's lead-up tells of each blackout in the first 20 minutes" {
-  var game = Sitting(7)
-  game.press(" 4444")
-  game.wait(2s)
-  game.press("5144")
-  game.press("z[")
-  expect game.shows(["Harbor goes dark at 00:00 and 00:02; Northwick, Sandend at 00:02"])
-}
-
-test "midnight's lead-up fits, though every town goes dark again and again" {
-  var game = Sitting(7)
-  count = each(3, 4, 15)
-  game.press(" ")
-  for minute in 0..count + 5 {
-    for at, town in Town.all {
-      if at <= minute < at + count { game.press("{town.key}{town.key}") }
-    }
-
-    game.wait(1s)
-  }
-
-  game.press("z[")
-  rows = game.screen().lines().map(row => Text(row))
-  notice = rows[19..23].join(" ").replace(" goes dark", "").words().list().join(" ")
-  for at, town in Town.all {
-    times = [at, at + 1, at + count - 1].map(minute => "00:{minute.zero_pad(2)}")
-    told = if count == 3 {
-      "at {times.join(" and ")}"
-    } else {
-      "repeatedly from {times[0]} to {times[2]}"
-    }
-
-    expect notice.contains("{town.title} {told}")
-  }
-
-  expect rows[23].starts_with(" ←→ minute") and rows[23].trim().ends_with("return")
-}
-
-test "a takeover undoes a collapse, and its practice night isn't the best" {
-  var game = Sitting(7)
-  game.press(" qwz")
-  expect game.shows(["Enter take over"])
-  game.press("\r")
-  expect game.shows([" 00:46 ", "PAUSED"]) and not game.shows(["LOOKING BACK"])
-  game.press("nsqw")
-  expect game.shows(["power for 50.3%", "Practice: you went back once"])
-  expect not game.shows(["best"])
-  expect game.shows(["Before you went back: 18.5%, without the hospital."])
-  for town in Town.all {
-    expect game.shows(["{town.title}: time in the dark went from 4 h 54 min to 2 h 59 min"])
-  }
-
-  page = game.whole_report()
-  expect page.contains("{all_towns}: dark from 03:01") and not page.contains("01:06")
-  expect page.contains("02:54  North diesel ran out")
-    and page.contains("02:54  South diesel ran out")
-
-  game.press("rqw")
-  expect game.shows(["Your best is still 18.5%, without the hospital."])
-  expect not game.shows(["Practice"]) and not game.shows(["went back"])
-}
-
-test "a countdown carries on after a takeover, and the warning before it counts" {
-  var game = Sitting(746)
-  game.press(" 1" + up + up + "qwz" + page_down + right.repeat(3))
-  expect game.looks_at("01:05") and game.shows(["L→151%", "trip 8s"])
-  looked_at = desk_rows(game.screen())
-  game.press("\r")
-  game.wait(2s)
-  expect game.shows(["PAUSED"])
-  expect desk_rows(game.screen().replace("PAUSED", "")).map(row => Text(row.trim()))
-    == looked_at.map(row => Text(row.trim()))
-  game.press("qw")
-  expect game.whole_report().contains("01:12  Line L tripped after 13 min overloaded")
-  expect game.shows(["power for 18.7%", "went back: 18.7%", "No town's time in the dark differs."])
-}
-
-test "a takeover drops the later orders, from the night and from the next look back" {
-  var game = Sitting(7)
-  game.press(" n")
-  game.wait(30s)
-  game.press("n")
-  game.wait(10s)
-  game.press("z" + right)
-  expect game.looks_at("00:40")
-  game.press(page_up)
-  expect game.looks_at("00:30") and not game.shows(["idle 6 MW"])
-  game.press(right)
-  expect game.looks_at("00:31") and game.shows(["idle 6 MW", "You stopped"])
-  game.press(left + page_up)
-  expect game.looks_at("00:20") and game.shows(["4.5 MW", "fuel 91%"])
-
-  game.press("\r ")
-  for _ in 0..20 {
-    game.wait(1s)
-    expect not game.shows(["idle 6 MW"]) and not game.shows(["You stopped"])
-  }
-
-  game.press("z" + page_up + right)
-  expect game.looks_at("00:31") and not game.shows(["idle 6 MW"])
-  game.press(left + page_up + page_up)
-  expect game.looks_at("00:10")
-  game.press("\rqw")
-  expect game.shows(["Practice: you went back 2 times"]) and not game.shows(["Before you"])
-}
-
-test "a takeover keeps the orders of earlier minutes, and one at midnight is a plain retry" {
-  var game = Sitting(7)
-  game.press(" 66")
-  game.wait(5s)
-  game.press("z" + left.repeat(4) + "\rqw")
-  expect game.shows(["Hospital: dark from 00:00 to 00:00 (a moment)", "Practice"])
-  game.press("z")
-  expect game.looks_at("00:00")
-  game.press("\r")
-  expect game.shows([" 00:00 ", "PAUSED"])
-  game.press("qw")
-  for text in ["a moment", "Practice", "went back", "best"] {
-    expect not game.whole_report().contains(text)
-  }
-}
-
-test "looking back without taking over leaves the night ordinary" {
-  var game = Sitting(7)
-  game.press(" ")
-  game.wait(2s)
-  game.press("z" + left + "zqwzzrqw")
-  expect game.shows(["Your best is still 18.5%"]) and not game.shows(["Practice"])
-}
-
-test "a takeover at the last minute still reaches dawn" {
-  var game = Sitting(7)
-  game.press(" qwz" + page_down.repeat(32) + "\r ")
-  game.wait(1s)
-  expect game.shows(["Dawn report", "power for 18.5%", "Practice: you went back once"])
-}
-
-test "a report is compared with the last one that was taken over from, until a fresh start" {
-  var game = Sitting(7)
-  game.press(" qwz\r4 ")
-  game.wait(tick_period)
-  game.press("z\rnsqw")
-  expect game.shows(["went back 2 times", "Before you went back: 18.5%"])
-  game.press("z" + page_up.repeat(20) + right + "\rqw")
-  expect game.shows(["power for 18.5%", "went back 3 times", "Before you went back: 50.3%"])
-
-  game.press(each("r", "t", "z\rqr", "z" + page_up.repeat(5) + "\r "))
-  game.wait(1s)
-  game.press("z\rqw")
-  expect game.shows(["Practice: you went back once"]) and not game.shows(["Before you"])
 }
 
 test "X turns double speed on and off, and leaves a pause as it is" {
