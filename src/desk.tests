@@ -1,0 +1,73 @@
+// What the desk shows for each order, alarm and refusal.
+import ./sitting { Sitting, left, paused_at_midnight }
+import ./units { tick_period }
+
+test "single keys give orders, even in a pause" {
+  (typed, shown) = each(
+    ("\x1b[A\x1b[A", "up to 24"),
+    ("-", "down to 18"),
+    ("N", "ready 6s"),
+    ("4", "You cut off Harbor"),
+    ("44", "You reconnected Harbor"),
+    ("j", "J open"),
+    ("jJ", "You reclosed line J"),
+    ("gm6", "No power reaches Hospital"),
+    ("e", "Line H is carrying 20.0 MW, rated 18.0, and trips in 25s."),
+  )
+  var game = Sitting()
+  game.press("  " + typed)
+  expect game.shows([shown, "PAUSED"])
+}
+
+test "a shortage sounds an alarm" {
+  var game = Sitting()
+  game.press(" a")
+  game.wait(5s)
+  expect game.shows(["Old Town grid is 10.0 MW short"])
+}
+
+test "a refusal's wait runs down, and the refusal goes when its reason does" {
+  var game = paused_at_midnight()
+  game.press("ce")
+  game.play_to(27)
+  game.press("h")
+  expect game.shows(["too hot to reclose for another 6s"])
+  game.play_to(29)
+  expect game.shows(["too hot to reclose for another 4s"])
+  game.play_to(32)
+  game.press("h")
+  game.play_to(33)
+  expect game.shows(["H open"]) and not game.shows(["too hot"])
+  game.play_to(35)
+  game.press("1")
+  expect game.shows(["No power reaches Northwick"])
+  game.play_to(37)
+  expect game.shows(["00:36 Wind farm came on line"]) and not game.shows(["No power reaches"])
+
+  game.press("z" + left.repeat(4))
+  expect game.looks_at("00:33") and not game.shows(["too hot"])
+  game.press(left.repeat(4))
+  expect game.looks_at("00:29") and game.shows(["too hot to reclose for another 4s"])
+}
+
+test "a refusal whose reason stays is in the news for three minutes" {
+  var game = paused_at_midnight()
+  game.play_to(24)
+  game.press("c")
+  game.play_to(26)
+  expect game.shows(["Line C is under a tree for another 43s"])
+  game.wait(1s - tick_period)
+  expect game.shows(["under a tree"])
+  game.wait(tick_period)
+  expect not game.shows(["under a tree"])
+}
+
+test "four gauges on the smallest screen have whole names, with their supply and demand" {
+  var game = paused_at_midnight()
+  game.press("ns")
+  game.play_to(7)
+  game.press("ehbdkm")
+  game.play_to(8)
+  expect game.screen().lines()[1].words().list().join(" ")
+    == "Steam 16.0/0.0 Old Town 12.1/32.0 N Diesel 1.0/0.0 S Diesel 1.2/0.0"
+}
