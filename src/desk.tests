@@ -1,5 +1,5 @@
 // What the desk shows for each order, alarm and refusal.
-import ./sitting { Sitting, left, paused_at_midnight }
+import ./sitting { Sitting, down, left, paused_at_midnight, up }
 import ./units { tick_period }
 
 test "single keys give orders, even in a pause" {
@@ -17,6 +17,64 @@ test "single keys give orders, even in a pause" {
   var game = Sitting()
   game.press("  " + typed)
   expect game.shows([shown, "PAUSED"])
+}
+
+test "steam can be ordered up to 30 MW, and no further" {
+  var game = Sitting(7)
+  game.press("\rP")
+  expect game.top_row_has([" 00:00 ", "PAUSED"])
+  game.press("=".repeat(5))
+  expect game.shows(["up to 30"]) and game.news() == []
+  game.press("=")
+  expect game.news() == ["The steam plant can't be ordered any further."]
+}
+
+test "a diesel that's stopped before it's ready burns no fuel, and makes no news" {
+  var game = paused_at_midnight()
+  game.press("N")
+  expect game.shows(["ready 6s"]) and not game.shows(["idle 6 MW"])
+  game.press("N")
+  expect game.shows(["idle 6 MW"]) and game.screen().count("fuel 100%") == 2 and game.news() == []
+}
+
+test "the alarm names the line that will trip first, and counts the others" {
+  var game = paused_at_midnight()
+  game.press("FH")
+  expect game.news().last()
+    == "Line I is carrying 10.7 MW, rated 9.0, and trips in 20s. 1 more overloaded."
+}
+
+test "the news says which overload a cut eased" {
+  var game = paused_at_midnight()
+  game.press("E4")
+  expect game.news().has("00:00 You cut off Harbor, easing the overload on line H")
+}
+
+test "a racing steam plant sounds an alarm, and once it has tripped it can only be relit" {
+  refusal: Text = "The steam plant takes no orders until it's relit."
+  var game = paused_at_midnight()
+  game.press("CE")
+  game.play_to(26)
+  expect game.news()
+    .has("Steam plant has 16.0 MW too much. Ease off steam or add load before 53 Hz.")
+  game.play_to(33)
+  game.press(" ")
+  expect game.shows(["↑ relights"]) and not game.news().has(refusal)
+  game.press(down)
+  expect game.news().has(refusal)
+  game.press(up)
+  expect game.shows(["ready 15s"]) and not game.news().has(refusal)
+  game.press(up)
+  expect game.news().has(refusal)
+}
+
+test "the top row marks a squall, and the news tells when a tree has been cleared" {
+  var game = paused_at_midnight()
+  game.play_to(50)
+  expect game.top_row_has([" 00:50 ", "SQUALL"])
+  game.play_to(70)
+  expect game.news().last() == "01:09 The crew cleared line C, and it can be reclosed"
+  expect game.shows(["C open"])
 }
 
 test "a shortage sounds an alarm" {

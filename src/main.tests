@@ -19,6 +19,24 @@ test "q quits, and the terminal is put back" {
   expect Stdout.out.contains("Hospital")
 }
 
+test "it ends by giving the number of the last storm that was played" {
+  run_as_written()
+  Env.arguments = ["9999"]
+  for at, keys in ["  ", "QW", "T", "Q", "Y"] { Stdin.after(1s * (at + 1), keys) }
+  expect main() == 0
+  expect Stdout.out.ends_with("To retry this storm, run again with its number: 1\n")
+}
+
+test "a storm's number has to be from 1 to 9999" {
+  (argument, message) = each(
+    ("0", "STORM must be 1 to 9999"),
+    ("10000", "STORM must be 1 to 9999"),
+    ("abc", "STORM has to be an integer"),
+  )
+  Env.arguments = [argument]
+  expect main() == 2 and Log.lines.any(line => line.contains(message))
+}
+
 test "Ctrl-C isn't a success" {
   run_as_written()
   Stdin.after(1s, "\x03")

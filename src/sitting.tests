@@ -9,6 +9,7 @@ import ./view
 pub const left = "\x1b[D"
 pub const right = "\x1b[C"
 pub const up = "\x1b[A"
+pub const down = "\x1b[B"
 pub const page_up = "\x1b[5~"
 pub const page_down = "\x1b[6~"
 pub const escape = "\x1b"
@@ -60,6 +61,12 @@ pub fn Sitting.shows(edit self, texts: [Str]) -> Bool {
 pub fn Sitting.top_row_has(edit self, texts: [Str]) -> Bool {
   screen = @screen()
   texts.all(text => screen.lines()[0].contains(text))
+}
+
+// The desk's three rows of news, without any that are blank.
+pub fn Sitting.news(edit self) -> List<Text> {
+  screen = @screen()
+  screen.lines().last_items(4)[..3].filter(row => not row.is_blank()).map(row => Text(row.trim()))
 }
 
 // Whether that's the minute that is being looked back at.

@@ -1,5 +1,5 @@
 // The briefing, the question about leaving and the report, by their keys.
-import ./sitting { Sitting, page_down }
+import ./sitting { Sitting, escape, page_down, paused_at_midnight }
 import ./storm { StormNumber }
 
 test "the briefing tells of X, and still fits" {
@@ -22,6 +22,38 @@ test "leaving in the night asks first, and can retry the storm" {
   expect not game.session.has_quit()
   game.press("y")
   expect game.session.has_quit()
+}
+
+test "R and Esc ask about leaving too, and staying changes nothing" {
+  (ask, stay) = each(("R", "N"), (escape, escape))
+  var game = paused_at_midnight()
+  before = game.screen()
+  game.press(ask)
+  expect game.shows(["Leave the desk?"])
+  game.press(stay)
+  expect game.screen() == before and game.shows(["PAUSED", "idle 6 MW"])
+}
+
+test "Q at the briefing quits at once, unless the night has begun" {
+  var fresh = Sitting(7)
+  fresh.press("Q")
+  expect fresh.session.has_quit()
+
+  var game = paused_at_midnight()
+  game.play_to(1)
+  game.press("?Q")
+  expect game.shows(["Leave the desk?"]) and not game.session.has_quit()
+}
+
+test "the storm after the last is the first" {
+  var game = Sitting(9999)
+  game.press("  QW")
+  expect game.shows([
+    "The hospital was dark for 4 h 56 min. There will be an inquiry.",
+    "Islanders had power for 17.9% of the night.",
+  ])
+  game.press("T")
+  expect game.top_row_has([" 00:00 ", " storm 1 "])
 }
 
 test "dawn brings the report, and a retry is compared with it" {
