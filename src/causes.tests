@@ -1,11 +1,12 @@
 import random
 import ./drawn { all_orders, play_steps, play_ticks, some_town }
 import ./island { Town }
-import ./journal { Remedy }
+import ./journal { Entry, Remedy }
 import ./night { Night, Order }
 import ./playthrough
 import ./scenes { events, night_with, obey_at, run_until, switching, tree, walked_away }
 import ./storm { Storm, StormNumber }
+import ./units { minutes }
 
 // The chain behind that town's last blackout, in a few words for each event.
 fn story(night: Night, town: Town) -> Text {

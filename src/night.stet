@@ -1,7 +1,7 @@
 // One night on the island, a tick at a time. Nothing here knows about the screen.
 part orders, remedies
 
-import ./causes { Stage, Trouble }
+import ./causes { Stage }
 import ./frequency
 import ./generators { Diesel, Steam, WindFarm, relight_ticks, steam_minimum, steam_step }
 import ./grid { Grid, Trend, towns_in }
@@ -10,6 +10,7 @@ import ./journal { DarkReason, Entry, EntryId, Event, Journal, Remedy, StopReaso
 import ./network { Piece }
 import ./relay { Relay }
 import ./storm { Storm, cut_out_speed }
+import ./troubles { Trouble, is_felt, strain }
 import ./units { Kilowatts, dawn, minutes }
 
 const steam_at_midnight = 20_000

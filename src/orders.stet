@@ -119,7 +119,7 @@ fn Night.cut_off(edit self, town: Town) {
   eased_lines = Line.all.filter(
     line => @warning(line) is not none and @would_ease(:cut_off(town), :overload(line))
   )
-  if eased_lines.max_by(line => causes.strain(@grid, :overload(line))) is some(worst) {
+  if eased_lines.max_by(line => strain(@grid, :overload(line))) is some(worst) {
     since = @tick - @circuits[Int(worst)].relay.overloaded_ticks
     @darken(town, :cut_for_overload(worst), @explain_cut(:overload(worst), since))
   } else if @would_ease(:cut_off(town), :shortage(town.site)) {

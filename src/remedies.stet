@@ -33,7 +33,7 @@ fn Night.remedies(self, trouble: Trouble) -> List<Remedy> {
 
   prove every remedy in options { @leaves_a_town_lit(remedy, trouble) }
 
-  actual = causes.strain(@grid, trouble)
+  actual = strain(@grid, trouble)
   var helpful = options.filter(
     remedy => @strain_with(remedy, trouble) * 4 <= actual * 3 and @would_ease(remedy, trouble)
   )
@@ -77,12 +77,12 @@ fn Night.had_time_to_relight(self) -> Bool {
 }
 
 fn Night.would_ease(self, remedy: Remedy, trouble: Trouble) -> Bool {
-  @strain_with(remedy, trouble) < causes.strain(@grid, trouble)
-    and causes.is_felt(trouble, @grid, with_remedy(@grid, remedy))
+  @strain_with(remedy, trouble) < strain(@grid, trouble)
+    and is_felt(trouble, @grid, with_remedy(@grid, remedy))
 }
 
 fn Night.strain_with(self, remedy: Remedy, trouble: Trouble) -> Int {
-  causes.strain(with_remedy(@grid, remedy), trouble)
+  strain(with_remedy(@grid, remedy), trouble)
 }
 
 fn with_remedy(take changed: Grid, remedy: Remedy) -> Grid {
