@@ -1,44 +1,58 @@
 // Finds which earlier events caused a failure. Coming first isn't enough: an event is a cause only
 // if undoing it, on a copy of the grid, eases the trouble.
-part overloads
-
-import ./generators { steam_minimum }
 import ./grid { Grid }
-import ./island { Demand, Line, Plant }
 import ./journal { EntryId, Event, Journal }
+import ./overloads { Overload }
 import ./suspects { Suspect, lag_ticks, suspects_for, undone }
-import ./troubles { Trouble, is_felt, is_within_rating, least_drop, settled_flow, strain }
+import ./troubles { Trouble, is_felt, is_within_rating, strain }
 
-// `grid` is as it stood at the failure. `since` is the tick in which the trouble began, and `now`
-// is the last in which the generators moved. Only an overload has `stages`, oldest first.
-pub fn find(
+// The causes of any trouble but an overload, oldest first. `grid` is as it stood at the failure.
+// `since` is the tick in which the trouble began, and `now` is the last in which the generators
+// moved.
+pub fn find(history: Journal, grid: Grid, trouble: Trouble, since: Int, now: Int) -> List<EntryId> {
+  require trouble is not :overload(_)
+
+  search(history, trouble, since, now, suspects => confirmed(history, suspects, grid, trouble))
+}
+
+// The same for an overload, which has its own rule on what's blamed.
+pub fn find_for_overload(
   history: Journal,
-  grid: Grid,
+  overload: Overload,
+  since: Int,
+  now: Int,
+) -> List<EntryId> {
+  trouble = Trouble.overload(overload.line)
+  search(history, trouble, since, now, suspects => {
+    overload.blamed(suspects, confirmed(history, suspects, overload.end.grid, trouble))
+  })
+}
+
+// If nothing is blamed, something that seemed mended is still being felt, so this looks further
+// back.
+fn search(
+  history: Journal,
   trouble: Trouble,
   since: Int,
   now: Int,
-  stages: [Stage] = [],
+  blame: fn([Suspect]) -> List<EntryId>,
 ) -> List<EntryId> {
-  suspects = suspects_for(trouble, history.entries, since, now)
-  var found = needed(history, suspects, grid, trouble).map(finding => finding.id)
+  var start = since
+  loop {
+    found = blame(suspects_for(trouble, history.entries, start, now))
+    if not found.is_empty() or start < 0 { return found.sorted() }
+    start -= lag_ticks
+  }
+}
+
+// The suspects that are shown to have made the trouble worse, by undoing them.
+fn confirmed(history: Journal, suspects: [Suspect], grid: Grid, trouble: Trouble) -> List<EntryId> {
+  var found = Set.of(needed(history, suspects, grid, trouble).map(finding => finding.id))
 
   // A piece has a generator or it hasn't, so nothing adds up to a stranding.
-  if trouble is not :no_generator(_) { found += added_up(history, suspects, grid, trouble) }
+  if trouble is not :no_generator(_) { found.extend(added_up(history, suspects, grid, trouble)) }
 
-  if stages.last() is some(end) {
-    excused = supplying_orders(suspects, end)
-    found.retain(id => not excused.has(id))
-    found += needed_orders(suspects, stages)
-  }
-
-  // If nothing explains it, something that seemed mended is still being felt, so look further back.
-  if found.is_empty() and since >= 0 {
-    return find(history, grid, trouble, since - lag_ticks, now, stages)
-  }
-
-  found.sort()
-  found.dedup()
-  found
+  found.keys()
 }
 
 // A cause, and the grid on which undoing it made the difference.

@@ -1,6 +1,6 @@
 import random
 import ./drawn { all_orders, play_steps, play_ticks, some_town }
-import ./island { Town }
+import ./island { Demand, Line, Town }
 import ./journal { Entry, Remedy }
 import ./night { Night, Order }
 import ./playthrough

@@ -1,13 +1,14 @@
 // One night on the island, a tick at a time. Nothing here knows about the screen.
 part orders, remedies
 
-import ./causes { Stage }
+import ./causes
 import ./frequency
 import ./generators { Diesel, Steam, WindFarm, relight_ticks, steam_minimum, steam_step }
 import ./grid { Grid, Trend, towns_in }
 import ./island { Demand, DieselPlant, Line, Plant, Site, Town, line_count, site_count, town_count }
 import ./journal { DarkReason, Entry, EntryId, Event, Journal, Remedy, StopReason, darkens }
 import ./network { Piece }
+import ./overloads { Overload, Stage }
 import ./relay { Relay }
 import ./storm { Storm, cut_out_speed }
 import ./troubles { Trouble, is_felt, strain }
@@ -182,21 +183,23 @@ fn Night.protect_lines(edit self) {
 fn Night.keep_early_stages(edit self) {
   for line in Line.all {
     if @circuits[Int(line)].relay.overloaded_ticks == early_stage_ticks {
-      @early_stages[line] = @stage(line)
+      @early_stages[line] = @stage()
     }
   }
 }
 
-fn Night.stage(self, line: Line) -> Stage {
-  Stage { line, tick: @generators_tick, grid: @grid, known: @journal.entries.size }
+fn Night.stage(self) -> Stage {
+  Stage { grid: @grid, demand: @demand, known: @journal.entries.size }
 }
 
-// An overload is judged as it is now, and as it was early on. Gusts may since have stopped the wind
-// farm, and made the towns need an order that had already done its harm.
-fn Night.stages(self, trouble: Trouble) -> List<Stage> {
-  :overload(line) = trouble else return []
-  if @circuits[Int(line)].relay.overloaded_ticks <= early_stage_ticks { return [@stage(line)] }
-  [@early_stages.get(line) else panic("an early stage wasn't kept"), @stage(line)]
+fn Night.overload(self, line: Line) -> Overload {
+  early: Stage? = if @circuits[Int(line)].relay.overloaded_ticks > early_stage_ticks {
+    @early_stages.get(line) else panic("an early stage wasn't kept")
+  } else {
+    none
+  }
+
+  Overload { line, early, end: @stage() }
 }
 
 fn Night.track_drifts(edit self) {
@@ -413,7 +416,11 @@ data Explanation { causes: List<EntryId> = [], remedies: List<Remedy> = [] }
 
 fn Night.explain(self, trouble: Trouble, since: Int) -> Explanation {
   Explanation {
-    causes: causes.find(@journal, @grid, trouble, since, @generators_tick, @stages(trouble)),
+    causes: if trouble is :overload(line) {
+      causes.find_for_overload(@journal, @overload(line), since, @generators_tick)
+    } else {
+      causes.find(@journal, @grid, trouble, since, @generators_tick)
+    },
     remedies: @remedies(trouble),
   }
 }

@@ -44,7 +44,8 @@ fn Night.remedies(self, trouble: Trouble) -> List<Remedy> {
 
   // If spare steam overloaded a line, the other advice mustn't crowd that out.
   if not helpful.first_items(max_remedies).has(:less_steam)
-      and @stages(trouble).any(stage => stage.is_from_spare_steam()) {
+      and trouble is :overload(line)
+      and @overload(line).is_from_spare_steam() {
     helpful.insert(0, :less_steam)
   }
 
