@@ -171,8 +171,7 @@ fn is_in_trouble(current: Night) -> Bool {
 // Whether some overloaded line has yet to give the whole of the shortest warning.
 fn is_warning_owed(current: Night) -> Bool {
   Line.all.any(line => {
-    current.warning(line) is not none
-      and current.circuits[Int(line)].relay.overloaded_ticks <= warning_ticks
+    current.warning(line) is not none and current.overloaded_ticks(line) <= warning_ticks
   })
 }
 

@@ -1,5 +1,6 @@
-// One night on the island, a tick at a time. Nothing here knows about the screen.
-part orders, remedies
+// One night on the island, a tick at a time. Nothing here knows about the screen. The `note` and
+// `explain` calls only serve the report, and are in evidence.stet.
+part evidence, orders, remedies
 
 import ./causes
 import ./frequency
@@ -16,33 +17,25 @@ import ./units { Kilowatts, dawn, minutes }
 
 const steam_at_midnight = 20_000
 const cooling_ticks = minutes(8)
-const early_stage_ticks = minutes(6)
 
 // Only a line that's `open` can be reclosed.
 pub type LineState = closed | open | cooling(until: Int) | under_tree(until: Int)
 
 pub data Circuit { state: LineState, relay: Relay }
 
-// Which way a site's frequency is going, and the tick in which it turned that way.
-data Drift { trend: Trend = :steady, since: Int = 0 }
-
 pub type Night {
   pub readonly storm: Storm,
   pub readonly tick: Int = 0,
-  // The last tick in which the generators moved. They move at the end of each.
-  generators_tick: Int = 0,
   pub readonly circuits: List<Circuit>,
   pub readonly steam: Steam,
   pub readonly wind: WindFarm,
   pub readonly diesels: Map<DieselPlant, Diesel>,
   pub readonly demand: Demand = :midnight,
   lit: [Bool; town_count] = [true; town_count],
-  drifts: [Drift; site_count] = [Drift {}; site_count],
-  // For each line, how things stood in the last of its overloads to reach `early_stage_ticks`.
-  early_stages: Map<Line, Stage> = Map(),
   // `settle` keeps this in step with the equipment above.
   pub readonly grid: Grid = Grid {},
   pub readonly journal: Journal,
+  evidence: Evidence = Evidence {},
 }
   // Each line has a relay with its own rating, and nothing else trips it.
   claim @circuits.size == line_count
@@ -117,6 +110,11 @@ pub fn Night.is_over(self) -> Bool { @tick >= dawn }
 pub fn Night.is_lit(self, town: Town) -> Bool { @lit[Int(town)] }
 pub fn Night.line_state(self, line: Line) -> LineState { @circuits[Int(line)].state }
 
+// How long that line's warning has been on, without a break.
+pub fn Night.overloaded_ticks(self, line: Line) -> Int {
+  @circuits[Int(line)].relay.overloaded_ticks
+}
+
 // The ticks until that line trips, or none if it isn't overloaded.
 pub fn Night.warning(self, line: Line) -> Int? {
   claim (result is not none) == (@grid.flow(line).abs() > line.rating)
@@ -133,16 +131,17 @@ pub fn Night.advance(edit self) {
   claim every line: Line { is_protected(old self, self, line) }
 
   @tick += 1
-  @keep_early_stages()
+  @note_overloads()
 
   // The relays go first, so that they act on just the flows that the player was shown.
   @protect_lines()
-  @track_drifts()
+  @note_drifts()
   @grid.swing()
   @protect_generators()
   @run_weather()
   @run_demand()
   @run_generators()
+  @note_end_of_tick()
 }
 
 spec fn is_protected(before: Night, after: Night, line: Line) -> Bool {
@@ -174,49 +173,9 @@ fn Night.protect_lines(edit self) {
   }
 
   worst = due.max_by(line => flows[Int(line)].abs() * 1000 / line.rating) else return
-  warned_ticks = @circuits[Int(worst)].relay.overloaded_ticks
-  why = @explain(:overload(worst), @tick - warned_ticks)
-  _ = @record(:line_tripped(worst, flows[Int(worst)].abs(), warned_ticks), why)
+  why = @explain(:overload(worst))
+  _ = @record(:line_tripped(worst, flows[Int(worst)].abs(), @overloaded_ticks(worst)), why)
   @set_line(worst, :cooling(@tick + cooling_ticks))
-}
-
-fn Night.keep_early_stages(edit self) {
-  for line in Line.all {
-    if @circuits[Int(line)].relay.overloaded_ticks == early_stage_ticks {
-      @early_stages[line] = @stage()
-    }
-  }
-}
-
-fn Night.stage(self) -> Stage {
-  Stage { grid: @grid, demand: @demand, known: @journal.entries.size }
-}
-
-fn Night.overload(self, line: Line) -> Overload {
-  early: Stage? = if @circuits[Int(line)].relay.overloaded_ticks > early_stage_ticks {
-    @early_stages.get(line) else panic("an early stage wasn't kept")
-  } else {
-    none
-  }
-
-  Overload { line, early, end: @stage() }
-}
-
-fn Night.track_drifts(edit self) {
-  for piece in @grid.pieces() {
-    trend = @grid.balance(piece).trend()
-    for site in piece.sites {
-      if @drifts[Int(site)].trend != trend {
-        @drifts[Int(site)] = Drift { trend, since: @tick - 1 }
-      }
-    }
-  }
-}
-
-// A trend that hasn't been tracked yet began in this tick.
-fn Night.drifting_since(self, site: Site, trend: Trend) -> Int {
-  drift = @drifts[Int(site)]
-  if drift.trend == trend { drift.since } else { @tick }
 }
 
 fn Night.protect_generators(edit self) {
@@ -227,34 +186,19 @@ fn Night.protect_generators(edit self) {
     } else if now >= frequency.too_high and @grid.running_in(piece).has(:steam) {
       // A piece with no load can't slow down, so this waits until it's being driven faster.
       if @grid.balance(piece).trend() is not :rising { continue }
-      @stop(:steam, :overspeed, @explain(:surplus(:steam), @drifting_since(:steam, :rising)))
+      @stop(:steam, :overspeed, @explain(:surplus(:steam)))
     }
   }
 }
 
 fn Night.collapse(edit self, piece: Piece) {
-  // The shortage is judged at a town, since parting a generator from the towns doesn't ease it.
-  lit_towns = towns_in(piece).filter(town => @is_lit(town))
-  largest = lit_towns.max_by(town => town.people) else panic("only demand can sink a piece")
-  why = @explain(:shortage(largest.site), @drifting_since(piece.sites[0], :sinking))
-  recloses = lit_towns.map(town => @recloses_that_sank(town))
-  collapse = @record(:collapsed(piece, @grid.balance(piece)), why)
-  for at, town in lit_towns {
-    @darken(town, :collapse, Explanation {
-      causes: recloses[at].filter(id => not why.causes.has(id)) + [collapse],
-    })
-  }
-
+  towns = towns_in(piece).filter(town => @is_lit(town))
+  why = @explain_collapse(piece, towns)
+  collapse = @record(:collapsed(piece, @grid.balance(piece)), why.whole)
+  for town in towns { @darken(town, :collapse, why.for_town(town, collapse)) }
   for plant in @grid.running_in(piece) {
     @stop(plant, :collapse, Explanation { causes: [collapse] })
   }
-}
-
-// A reclose may have helped the rest of a piece, and yet have brought this town into its shortage.
-fn Night.recloses_that_sank(self, town: Town) -> List<EntryId> {
-  since = @drifting_since(town.site, :sinking)
-  causes.find(@journal, @grid, :shortage(town.site), since, @generators_tick)
-    .filter(id => @journal.entries[id].event is :line_closed(_))
 }
 
 fn Night.run_weather(edit self) {
@@ -293,7 +237,6 @@ fn Night.run_generators(edit self) {
   if @wind.offer is not none and speed >= cut_out_speed { @stop(:wind, :gusts) }
 
   idle = Plant.all.filter(plant => @offer(plant) is none)
-  @generators_tick = @tick
   @steam.advance()
   @wind.advance(speed)
   for plant, edit diesel in @diesels { diesel.advance(@grid.output(plant)) }
@@ -403,25 +346,12 @@ fn Night.strand(edit self, site: Site) {
   claim @only_darkened(old self)
   claim every town: Town { town.site != site or not @is_lit(town) }
 
-  why = @explain(:no_generator(site), @tick)
+  why = @explain(:no_generator(site))
   towns = towns_in(@grid.piece_at(site))
   for at, town in towns {
     invariant @only_darkened(old self) and every done in towns[..at] { not @is_lit(done) }
 
     if @is_lit(town) { @darken(town, :stranded, why) }
-  }
-}
-
-data Explanation { causes: List<EntryId> = [], remedies: List<Remedy> = [] }
-
-fn Night.explain(self, trouble: Trouble, since: Int) -> Explanation {
-  Explanation {
-    causes: if trouble is :overload(line) {
-      causes.find_for_overload(@journal, @overload(line), since, @generators_tick)
-    } else {
-      causes.find(@journal, @grid, trouble, since, @generators_tick)
-    },
-    remedies: @remedies(trouble),
   }
 }
 

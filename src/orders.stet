@@ -112,31 +112,11 @@ fn Night.switch_town(edit self, town: Town) {
   @settle()
 }
 
-// If a cut eases some trouble, then what caused that trouble is behind this blackout too.
 fn Night.cut_off(edit self, town: Town) {
   claim @only_darkened(old self)
 
-  eased_lines = Line.all.filter(
-    line => @warning(line) is not none and @would_ease(:cut_off(town), :overload(line))
-  )
-  if eased_lines.max_by(line => strain(@grid, :overload(line))) is some(worst) {
-    since = @tick - @circuits[Int(worst)].relay.overloaded_ticks
-    @darken(town, :cut_for_overload(worst), @explain_cut(:overload(worst), since))
-  } else if @would_ease(:cut_off(town), :shortage(town.site)) {
-    @darken(
-      town,
-      :cut_for_shortage,
-      @explain_cut(:shortage(town.site), @drifting_since(town.site, :sinking)),
-    )
-  } else {
-    @darken(town, :cut_off)
-  }
-}
-
-fn Night.explain_cut(self, trouble: Trouble, since: Int) -> Explanation {
-  var why = @explain(trouble, since)
-  why.remedies.retain(remedy => remedy is not :cut_off(_))
-  why
+  (reason, why) = @explain_cut(town)
+  @darken(town, reason, why)
 }
 
 fn Night.switch_line(edit self, line: Line) {
