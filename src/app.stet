@@ -11,6 +11,8 @@ import ./units { minutes, ticks_per_minute }
 // The clock runs only on the map. The dawn report is laid out just once, since it can be long.
 pub type Screen = briefing | map | leaving | debrief(Frozen<List<Row>>)
 
+pub type Pace = playing | paused | skipping
+
 // Ticks in each beat of the clock, while skipping ahead.
 const skip_speed = 6
 const refusal_ticks = minutes(3)
@@ -25,8 +27,7 @@ pub type App {
   pub screen: Screen = :briefing,
   // This covers the screen, which stays as it was.
   pub readonly look_back: LookBack? = none,
-  pub readonly is_paused: Bool = false,
-  pub readonly is_skipping: Bool = false,
+  pub readonly pace: Pace = :playing,
   pub readonly is_double_speed: Bool = false,
   // The last order and its tick, if it was refused and the reason for that hasn't gone since.
   refused: (Order, Int)? = none,
@@ -61,10 +62,15 @@ pub fn App.new(number: StormNumber) -> App {
   App { night: midnight, past: [Frozen.of(Snapshot { night: midnight })] }
 }
 
-pub fn App.is_running(self) -> Bool { @screen is :map and not @is_paused }
+pub fn App.is_running(self) -> Bool { @screen is :map and @pace is not :paused }
 
-pub fn App.toggle_pause(edit self) { (@is_paused, @is_skipping) = (not @is_paused, false) }
-pub fn App.toggle_skip(edit self) { (@is_paused, @is_skipping) = (false, not @is_skipping) }
+pub fn App.toggle_pause(edit self) {
+  @pace = if @pace is :paused { :playing } else { :paused }
+}
+
+pub fn App.toggle_skip(edit self) {
+  @pace = if @pace is :skipping { :playing } else { :skipping }
+}
 
 pub fn App.toggle_double_speed(edit self) {
   claim identical(self, App { ..old self, is_double_speed: not old @is_double_speed })
@@ -100,7 +106,7 @@ pub fn App.beat(edit self) {
 
   claim @is_warning_unhurried(old self)
 
-  if @is_skipping { return @skip() }
+  if @pace is :skipping { return @skip() }
   @advance()
   if @is_double_speed and not @night.is_over() and not is_warning_owed(@night) { @advance() }
 }
@@ -114,13 +120,12 @@ fn App.skip(edit self) {
     invariant identical(@night, old @night)
       or every line: Line { @night.grid.flow(line).abs() <= line.rating }
 
-    news_before = news(@night)
+    before = happenings(@night)
     @advance()
-    if @night.is_over() or is_in_trouble(@night) or news(@night) != news_before {
-      @is_skipping = false
+    if @night.is_over() or is_in_trouble(@night) or happenings(@night) != before {
+      @pace = :playing
+      break
     }
-
-    if not @is_skipping { break }
   }
 }
 
@@ -160,7 +165,7 @@ fn App.end_night(edit self) {
 }
 
 // This changes with each event, and when a squall is forecast or passes.
-fn news(current: Night) -> (Int, Bool) {
+fn happenings(current: Night) -> (Int, Bool) {
   (current.journal.entries.size, current.storm.known_squall(current.tick) is none)
 }
 
@@ -196,18 +201,13 @@ pub fn App.snapshot(self, minute: Size) -> Frozen<Snapshot> { @past[minute] }
 
 // Whether nothing has changed since `before`, except the look back and the pace of the clock.
 spec fn App.only_looked(self, before: App) -> Bool {
-  identical(self, App {
-    ..before,
-    look_back: @look_back,
-    is_paused: @is_paused,
-    is_skipping: @is_skipping,
-  })
+  identical(self, App { ..before, look_back: @look_back, pace: @pace })
 }
 
 pub fn App.open_look_back(edit self) {
   claim @only_looked(old self) and not @is_running()
 
-  (@is_paused, @is_skipping) = (true, false)
+  @pace = :paused
   var look = LookBack(@past.size - 1, Report(@night.journal.entries).blackouts)
   if @night.is_over() { look.to_worst_lead_up() }
   @look_back = look
@@ -250,5 +250,5 @@ pub fn App.take_over(edit self, minute: Size) {
     (@night, @refused) = (@past[minute].night, @past[minute].refused)
   }
 
-  (@screen, @look_back, @is_paused, @is_skipping) = (:map, none, true, false)
+  (@screen, @look_back, @pace) = (:map, none, :paused)
 }

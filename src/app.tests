@@ -43,7 +43,7 @@ fn play(edit app: App, edit orders: List<(Int, Order)>, edit rng: random.Rng, un
       orders.push((app.night.tick, given))
       app.order(given)
     } else {
-      if app.is_paused or rng.below(50) == 0 { app.toggle_skip() }
+      if app.pace is :paused or rng.below(50) == 0 { app.toggle_skip() }
       if rng.below(40) == 0 { app.toggle_double_speed() }
       app.beat()
     }

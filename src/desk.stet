@@ -1,7 +1,7 @@
 // The dispatcher's desk: the clock and the weather, the gauges, the map, the news and the keys.
 import extra/tui { Color, Frame, Run }
 import unicode/wrapping
-import ./app { App, Snapshot }
+import ./app { App, Pace, Snapshot }
 import ./frequency
 import ./gauges
 import ./island { Line }
@@ -24,19 +24,19 @@ pub fn draw(edit frame: Frame, app: App) {
   require frame.columns >= min_columns and frame.rows >= min_rows
 
   draw_night(edit frame, app.night, app.refusal())
-  pace = pace_text(app.is_paused, app.is_skipping, app.is_double_speed)
+  pace = pace_text(app.pace, app.is_double_speed)
   frame.put(frame.columns - pace.char_count(), 0, pace, plate(cyan))
   frame.put_row(0, frame.rows - 1, palette.key_hints(keys))
 }
 
 // The smallest screen has nine columns for this, beside a squall's forecast.
-table pace_text(is_paused: Bool, is_skipping: Bool, is_double_speed: Bool) -> Str {
-  true  | _     | false => " PAUSED "
-  true  | _     | true  => "×2 PAUSED"
-  false | true  | false => " SKIP » "
-  false | true  | true  => "×2 SKIP »"
-  false | false | false => ""
-  false | false | true  => " ×2 "
+table pace_text(pace: Pace, is_double_speed: Bool) -> Str {
+  :paused   | false => " PAUSED "
+  :paused   | true  => "×2 PAUSED"
+  :skipping | false => " SKIP » "
+  :skipping | true  => "×2 SKIP »"
+  :playing  | false => ""
+  :playing  | true  => " ×2 "
 }
 
 // The mark and the blackouts that are coming go on the map's first and last rows, which have only

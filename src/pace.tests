@@ -34,7 +34,7 @@ test "the clock stops while the terminal is too small" {
 test "skipping stops at the first event" {
   var game = Sitting()
   game.press(" \t")
-  while game.app.is_skipping { game.wait(tick_period) }
+  while game.app.pace is :skipping { game.wait(tick_period) }
   expect game.app.night.tick == game.app.night.storm.strikes[0].tick
 }
 
@@ -224,7 +224,7 @@ test "a line that trips has had its countdown on the screen for 12 seconds" {
   var game = Sitting(number), shown = List.filled(Line.all.size, 0s), trips = 0
   game.press(" " + speed + keys)
   while game.app.screen is :map and Town.all.any(town => game.app.night.is_lit(town)) {
-    if skips and not game.app.is_skipping { game.press("\t") }
+    if skips and game.app.pace is not :skipping { game.press("\t") }
     (screen, known) = (game.screen(), game.app.night.journal.entries.size)
     for at, line in Line.all {
       shown[at] = if shows_countdown(screen, line) { shown[at] + tick_period } else { 0s }

@@ -44,7 +44,7 @@ pub fn Sitting.wait(edit self, time: Duration) {
 
 // Runs the clock until it turns to that minute.
 pub fn Sitting.play_to(edit self, minute: Int) {
-  if @app.is_paused { @press(" ") }
+  if @app.pace is :paused { @press(" ") }
   while @app.night.tick < minutes(minute) { @wait(tick_period) }
 }
 
