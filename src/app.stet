@@ -8,8 +8,8 @@ import ./report { Report, Score }
 import ./storm { Storm, StormNumber }
 import ./units { minutes, ticks_per_minute }
 
-// The clock runs only on the map. The dawn report is laid out just once, since it can be long.
-pub type Screen = briefing | map | leaving | debrief(Frozen<List<Row>>)
+// The clock runs only at the desk. The dawn report is laid out just once, since it can be long.
+pub type Screen = briefing | desk | leaving | debrief(Frozen<List<Row>>)
 
 pub type Pace = playing | paused | skipping
 
@@ -62,7 +62,7 @@ pub fn App.new(number: StormNumber) -> App {
   App { night: midnight, past: [Frozen.of(Snapshot { night: midnight })] }
 }
 
-pub fn App.is_running(self) -> Bool { @screen is :map and @pace is not :paused }
+pub fn App.is_running(self) -> Bool { @screen is :desk and @pace is not :paused }
 
 pub fn App.toggle_pause(edit self) {
   @pace = if @pace is :paused { :playing } else { :paused }
@@ -186,7 +186,7 @@ pub fn App.next_storm(edit self) { @begin(@night.storm.number % storm.max_number
 fn App.begin(edit self, number: StormNumber) {
   self = App {
     ..App(number),
-    screen: :map,
+    screen: :desk,
     is_double_speed: @is_double_speed,
     best_scores: @best_scores,
   }
@@ -250,5 +250,5 @@ pub fn App.take_over(edit self, minute: Size) {
     (@night, @refused) = (@past[minute].night, @past[minute].refused)
   }
 
-  (@screen, @look_back, @pace) = (:map, none, :paused)
+  (@screen, @look_back, @pace) = (:desk, none, :paused)
 }

@@ -54,7 +54,7 @@ test "after any takeovers, the night and its past are those of the orders that w
   number: StormNumber,
 ) {
   var app = App(number), orders = List<(Int, Order)>(), rng = random.new(number)
-  app.screen = :map
+  app.screen = :desk
   for _ in 0..3 {
     until = if rng.below(3) == 0 { dawn } else { rng.between(app.night.tick, dawn) }
     play(edit app, edit orders, edit rng, until)
@@ -82,7 +82,7 @@ test "at any speed a trip follows 12 seconds of warning, and the report is that 
 ) {
   var app = App(number), orders = List<(Int, Order)>(), rng = random.new(number)
   var shown = List.filled(Line.all.size, 0s)
-  app.screen = :map
+  app.screen = :desk
   app.toggle_double_speed()
   while not app.night.is_over() {
     if rng.below(15) == 0 {
@@ -118,7 +118,7 @@ fn below_summary(page: [Row]) -> List<Row> {
 
 test "a takeover brings back a refusal that was in the news then, and no later one" {
   var app = App(7)
-  app.screen = :map
+  app.screen = :desk
   for _ in 0..minutes(2) { app.beat() }
   for order in scenes.switching([:g, :m]) + [:switch_town(:hospital)] { app.order(order) }
   for _ in 0..minutes(2) { app.beat() }
@@ -141,7 +141,7 @@ fn reason_of(refusal: Refusal) -> Text { wording.refusal_text(refusal).cut_text(
 test "the news has what the last order would be told now, until three minutes or its reason end" {
   number = each(1..=12)
   var app = App(number), rng = random.new(number), last: (Order, Text, Int)? = none, early_ends = 0
-  app.screen = :map
+  app.screen = :desk
   while not app.night.is_over() {
     if rng.below(10) == 0 {
       order = if last is some((again, _, _)) and rng.below(4) > 0 {
@@ -176,7 +176,7 @@ test "the news has what the last order would be told now, until three minutes or
 
 test "a refusal goes when a tree falls on the hot line, though the order is still refused" {
   midnight = scenes.night_with([scenes.tree(1, :e), scenes.tree(27, :h)])
-  var app = App { night: midnight, past: [Frozen.of(Snapshot { night: midnight })], screen: :map }
+  var app = App { night: midnight, past: [Frozen.of(Snapshot { night: midnight })], screen: :desk }
   while app.night.tick < minutes(26) { app.beat() }
   app.order(:switch_line(:h))
   expect app.refusal() is some(:still_hot(:h, _))
@@ -189,7 +189,7 @@ type Move = walk_away | cut_old_town | go_back | go_back_to_midnight | retry | n
 
 test "the best is the best of the nights that reached dawn with no takeover" (moves: List<Move>) {
   var app = App(7), best = Map<StormNumber, Score>(), takeovers = 0
-  app.screen = :map
+  app.screen = :desk
   for move in moves.first_items(12) {
     match move {
       :cut_old_town => if not app.night.is_over() { app.order(:switch_town(:old_town)) }

@@ -51,7 +51,7 @@ test "a look back stops the clock, takes no orders, and returns to a paused desk
   game.press(each(escape, "z", "q", "Q"))
   game.wait(5s)
   expect_same_night(game.app.night, night)
-  expect game.app.screen is :map and not game.session.has_quit()
+  expect game.app.screen is :desk and not game.session.has_quit()
   expect game.shows(["PAUSED"]) and not game.shows(["LOOKING BACK"])
   game.press(" ")
   game.wait(1s)

@@ -223,7 +223,7 @@ test "a line that trips has had its countdown on the screen for 12 seconds" {
     each((7, "e"), (7, "fd"), (1645, "5fn"), (3878, "3++"), (5103, "h3n"), (9110, "+s"))
   var game = Sitting(number), shown = List.filled(Line.all.size, 0s), trips = 0
   game.press(" " + speed + keys)
-  while game.app.screen is :map and Town.all.any(town => game.app.night.is_lit(town)) {
+  while game.app.screen is :desk and Town.all.any(town => game.app.night.is_lit(town)) {
     if skips and game.app.pace is not :skipping { game.press("\t") }
     (screen, known) = (game.screen(), game.app.night.journal.entries.size)
     for at, line in Line.all {

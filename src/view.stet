@@ -27,7 +27,7 @@ pub fn show(edit app: App) {
 
     match app.screen {
       :briefing => show_briefing(edit app)
-      :map => show_map(edit app)
+      :desk => show_desk(edit app)
       :leaving => show_leaving(edit app)
       :debrief(page) => show_debrief(edit app, page, columns, rows)
     }
@@ -37,14 +37,14 @@ pub fn show(edit app: App) {
 fn show_briefing(edit app: App) {
   ui.canvas((edit frame) => briefing.draw(edit frame, app.night.storm.number))
   on_key(key => match key {
-    :char(' ' | '?') | :enter | :escape => app.screen = :map
+    :char(' ' | '?') | :enter | :escape => app.screen = :desk
     :char('q') if app.night.tick == 0 => ui.quit()
     :char('q') => app.screen = :leaving
     else => {}
   })
 }
 
-fn show_map(edit app: App) {
+fn show_desk(edit app: App) {
   ui.canvas((edit frame) => desk.draw(edit frame, app))
   on_key(key => match key {
     :char(' ' | 'p') => app.toggle_pause()
@@ -105,7 +105,7 @@ fn show_leaving(edit app: App) {
     :char('y') => ui.quit()
     :char('r') => app.retry()
     :char('w') => app.walk_away()
-    :char(' ' | 'n') | :escape => app.screen = :map
+    :char(' ' | 'n') | :escape => app.screen = :desk
     else => {}
   })
 }
