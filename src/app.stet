@@ -2,11 +2,12 @@
 import ./debrief { Practice, Row }
 import ./island { Line }
 import ./look_back { LookBack }
-import ./night { Night, Order, Refusal }
+import ./night { Night, Order }
 import ./relay { warning_ticks }
 import ./report { Report, Score }
+import ./situation { Situation }
 import ./storm { Storm, StormNumber }
-import ./units { minutes, ticks_per_minute }
+import ./units { ticks_per_minute }
 
 // The clock runs only at the desk. The dawn report is laid out just once, since it can be long.
 pub type Screen = briefing | desk | leaving | debrief(Frozen<List<Row>>)
@@ -15,29 +16,24 @@ pub type Pace = playing | paused | skipping
 
 // Ticks in each beat of the clock, while skipping ahead.
 const skip_speed = 6
-const refusal_ticks = minutes(3)
-
-// The desk as the clock turned to a minute. It has the whole night, so nothing is worked out again.
-pub data Snapshot { night: Night, refused: (Order, Int)? = none }
 
 pub type App {
-  pub readonly night: Night,
-  // One for each minute so far, up to 05:59. They're frozen, since each key copies the App.
-  past: List<Frozen<Snapshot>>,
+  pub readonly now: Situation,
+  // How things stood as the clock turned to each minute so far, up to 05:59. They're frozen, since
+  // each key copies the App.
+  past: List<Frozen<Situation>>,
   pub screen: Screen = :briefing,
   // This covers the screen, which stays as it was.
   pub readonly look_back: LookBack? = none,
   pub readonly pace: Pace = :playing,
   pub readonly is_double_speed: Bool = false,
-  // The last order and its tick, if it was refused and the reason for that hasn't gone since.
-  refused: (Order, Int)? = none,
   // This is none for an ordinary night.
   practice: Practice? = none,
   // Of the ordinary nights that have reached dawn.
   best_scores: Map<StormNumber, Score> = Map(),
 }
   // The past has each minute so far, and nothing later.
-  claim @night.tick >= 0 and @past.size == min(@night.tick / 4, 359) + 1
+  claim @now.night.tick >= 0 and @past.size == min(@now.night.tick / 4, 359) + 1
   claim every minute, then in @past { then.night.tick == minute * 4 }
 
   // Only a takeover or a fresh start changes a minute once it has been kept.
@@ -48,18 +44,18 @@ pub type App {
 
   // A best is set only at the dawn of an ordinary night, and practice lasts until a fresh start.
   claim every method {
-    identical(@best_scores, old @best_scores) or (@night.is_over() and @practice is none)
+    identical(@best_scores, old @best_scores) or (@now.night.is_over() and @practice is none)
   }
   claim every method {
-    (old @practice) is none or @practice is not none or @night.tick == 0
+    (old @practice) is none or @practice is not none or @now.night.tick == 0
   }
 
   // The speed stays as it was chosen.
   claim every method except [toggle_double_speed] { @is_double_speed == old @is_double_speed }
 
 pub fn App.new(number: StormNumber) -> App {
-  midnight = Night(Storm(number))
-  App { night: midnight, past: [Frozen.of(Snapshot { night: midnight })] }
+  midnight = Situation(Night(Storm(number)))
+  App { now: midnight, past: [Frozen.of(midnight)] }
 }
 
 pub fn App.is_running(self) -> Bool { @screen is :desk and @pace is not :paused }
@@ -78,26 +74,7 @@ pub fn App.toggle_double_speed(edit self) {
   @is_double_speed = not @is_double_speed
 }
 
-pub fn App.order(edit self, order: Order) {
-  @refused = none
-  @night.obey(order) catch _ { @refused = (order, @night.tick) }
-}
-
-pub fn App.refusal(self) -> Refusal? { recent_refusal(@refused, @night) }
-pub fn Snapshot.refusal(self) -> Refusal? { recent_refusal(@refused, @night) }
-
-fn recent_refusal(refused: (Order, Int)?, current: Night) -> Refusal? {
-  // A refusal in the news is true for as long as it's shown.
-  claim if result is some(shown) { current.bears_out(shown) }
-
-  (order, tick) = try refused
-  if current.tick < tick + refusal_ticks { current.refusal(order) } else { none }
-}
-
-// Once its reason has gone, a refusal neither comes back nor turns into another.
-fn is_still_refused(before: Refusal?, after: Refusal?) -> Bool {
-  before is some(was) and after is some(now) and now.has_reason_of(was)
-}
+pub fn App.order(edit self, order: Order) { @now.order(order) }
 
 // One beat of the real clock. Neither skipping nor double speed eats into the 12 seconds of a
 // warning.
@@ -108,7 +85,9 @@ pub fn App.beat(edit self) {
 
   if @pace is :skipping { return @skip() }
   @advance()
-  if @is_double_speed and not @night.is_over() and not is_warning_owed(@night) { @advance() }
+  if @is_double_speed and not @now.night.is_over() and not is_warning_owed(@now.night) {
+    @advance()
+  }
 }
 
 // This stops at the first sign of trouble.
@@ -117,12 +96,12 @@ fn App.skip(edit self) {
 
   for _ in 0..skip_speed {
     invariant @is_warning_unhurried(old self)
-    invariant identical(@night, old @night)
-      or every line: Line { @night.grid.flow(line).abs() <= line.rating }
+    invariant identical(@now.night, old @now.night)
+      or every line: Line { @now.night.grid.flow(line).abs() <= line.rating }
 
-    before = happenings(@night)
+    before = happenings(@now.night)
     @advance()
-    if @night.is_over() or is_in_trouble(@night) or happenings(@night) != before {
+    if @now.night.is_over() or is_in_trouble(@now.night) or happenings(@now.night) != before {
       @pace = :playing
       break
     }
@@ -133,33 +112,31 @@ fn App.skip(edit self) {
 // lasted 12 seconds.
 spec fn App.is_warning_unhurried(self, before: App) -> Bool {
   every line: Line {
-    was = before.night.circuits[Int(line)].relay.overloaded_ticks
-    was >= 12 * 4 or @night.circuits[Int(line)].relay.overloaded_ticks <= was + 1
+    was = before.now.night.circuits[Int(line)].relay.overloaded_ticks
+    was >= 12 * 4 or @now.night.circuits[Int(line)].relay.overloaded_ticks <= was + 1
   }
 }
 
 fn App.advance(edit self) {
   // A minute is kept just as the clock turns to it.
-  claim if @past.size > (old @past).size { identical(@past[@past.size - 1].night, @night) }
+  claim if @past.size > (old @past).size { identical(@past[@past.size - 1].night, @now.night) }
 
-  shown = @refusal()
-  @night.advance()
-  if not is_still_refused(shown, recent_refusal(@refused, @night)) { @refused = none }
-  if @night.is_over() {
+  @now.advance()
+  if @now.night.is_over() {
     @end_night()
-  } else if @night.tick % ticks_per_minute == 0 {
-    @past.push(Frozen.of(Snapshot { night: @night, refused: @refused }))
+  } else if @now.night.tick % ticks_per_minute == 0 {
+    @past.push(Frozen.of(@now))
   }
 }
 
 fn App.end_night(edit self) {
-  require @night.is_over()
+  require @now.night.is_over()
 
-  number = @night.storm.number
-  @screen = :debrief(Frozen.of(debrief.rows(@night, @best_scores.get(number), @practice)))
+  number = @now.night.storm.number
+  @screen = :debrief(Frozen.of(debrief.rows(@now.night, @best_scores.get(number), @practice)))
   if @practice is not none { return }
 
-  score = Report(@night.journal.entries).score()
+  score = Report(@now.night.journal.entries).score()
   edit best = @best_scores.get_or_insert(number, score)
   if score > best { best = score }
 }
@@ -180,8 +157,8 @@ fn is_warning_owed(current: Night) -> Bool {
   })
 }
 
-pub fn App.retry(edit self) { @begin(@night.storm.number) }
-pub fn App.next_storm(edit self) { @begin(@night.storm.number % storm.max_number + 1) }
+pub fn App.retry(edit self) { @begin(@now.night.storm.number) }
+pub fn App.next_storm(edit self) { @begin(@now.night.storm.number % storm.max_number + 1) }
 
 fn App.begin(edit self, number: StormNumber) {
   self = App {
@@ -194,10 +171,10 @@ fn App.begin(edit self, number: StormNumber) {
 
 // Leaves the island to itself until dawn.
 pub fn App.walk_away(edit self) {
-  while not @night.is_over() { @advance() }
+  while not @now.night.is_over() { @advance() }
 }
 
-pub fn App.snapshot(self, minute: Size) -> Frozen<Snapshot> { @past[minute] }
+pub fn App.snapshot(self, minute: Size) -> Frozen<Situation> { @past[minute] }
 
 // Whether nothing has changed since `before`, except the look back and the pace of the clock.
 spec fn App.only_looked(self, before: App) -> Bool {
@@ -208,8 +185,8 @@ pub fn App.open_look_back(edit self) {
   claim @only_looked(old self) and not @is_running()
 
   @pace = :paused
-  var look = LookBack(@past.size - 1, Report(@night.journal.entries).blackouts)
-  if @night.is_over() { look.to_worst_lead_up() }
+  var look = LookBack(@past.size - 1, Report(@now.night.journal.entries).blackouts)
+  if @now.night.is_over() { look.to_worst_lead_up() }
   @look_back = look
 }
 
@@ -230,12 +207,12 @@ pub fn App.close_look_back(edit self) {
 pub fn App.take_over(edit self, minute: Size) {
   require minute < @past.size
 
-  claim @night.tick == minute * 4 and not @is_running()
+  claim @now.night.tick == minute * 4 and not @is_running()
   claim (@practice is none) == (minute == 0)
 
   // All of the night is as it was then, and so is its past.
   claim if minute > 0 {
-    identical(@night, (old @past)[minute].night)
+    identical(@now.night, (old @past)[minute].night)
       and every earlier, then in @past { identical(then, (old @past)[earlier]) }
   }
 
@@ -244,10 +221,13 @@ pub fn App.take_over(edit self, minute: Size) {
   } else {
     var practice = @practice else Practice {}
     practice.takeovers += 1
-    if @night.is_over() { practice.before = Frozen.of(Report(@night.journal.entries)) }
+    if @now.night.is_over() {
+      practice.before = Frozen.of(Report(@now.night.journal.entries))
+    }
+
     @practice = practice
     @past.truncate(minute + 1)
-    (@night, @refused) = (@past[minute].night, @past[minute].refused)
+    @now = @past[minute].value
   }
 
   (@screen, @look_back, @pace) = (:desk, none, :paused)

@@ -2,9 +2,10 @@
 // again from midnight.
 import random
 import ./drawn { some_order }
+import ./night { Refusal }
 import ./playthrough
 import ./scenes { expect_same_night }
-import ./units { dawn, tick_period }
+import ./units { dawn, minutes, tick_period }
 import ./wording
 
 // The night as the clock turns to that tick, with each earlier tick shown to `watch`.
@@ -32,15 +33,15 @@ fn straight_through(
 // Plays until that tick or a little after, by rules of thumb, with slips, skips and changes of
 // speed.
 fn play(edit app: App, edit orders: List<(Int, Order)>, edit rng: random.Rng, until: Int) {
-  while app.night.tick < until {
+  while app.now.night.tick < until {
     order: Order? = match rng.below(30) {
       0 => some_order(edit rng)
-      1..=4 => playthrough.next_order(app.night)
+      1..=4 => playthrough.next_order(app.now.night)
       else => none
     }
 
     if order is some(given) {
-      orders.push((app.night.tick, given))
+      orders.push((app.now.night.tick, given))
       app.order(given)
     } else {
       if app.pace is :paused or rng.below(50) == 0 { app.toggle_skip() }
@@ -56,13 +57,13 @@ test "after any takeovers, the night and its past are those of the orders that w
   var app = App(number), orders = List<(Int, Order)>(), rng = random.new(number)
   app.screen = :desk
   for _ in 0..3 {
-    until = if rng.below(3) == 0 { dawn } else { rng.between(app.night.tick, dawn) }
+    until = if rng.below(3) == 0 { dawn } else { rng.between(app.now.night.tick, dawn) }
     play(edit app, edit orders, edit rng, until)
     app.open_look_back()
-    minute = rng.between(0, min(app.night.tick / 4, 359))
+    minute = rng.between(0, min(app.now.night.tick / 4, 359))
     app.take_over(minute)
     orders.retain(((tick, _)) => tick < minute * 4)
-    expect_same_night(app.night, straight_through(number, orders, minute * 4, _ => {}))
+    expect_same_night(app.now.night, straight_through(number, orders, minute * 4, _ => {}))
   }
 
   play(edit app, edit orders, edit rng, dawn)
@@ -71,7 +72,7 @@ test "after any takeovers, the night and its past are those of the orders that w
     expect_same_night(app.snapshot(night.tick / 4).night, night)
   })
 
-  expect_same_night(app.night, straight)
+  expect_same_night(app.now.night, straight)
   :debrief(page) = app.screen else panic("there's no report")
   expect below_summary(page.value) == below_summary(debrief.rows(straight, none))
 }
@@ -84,27 +85,27 @@ test "at any speed a trip follows 12 seconds of warning, and the report is that 
   var shown = List.filled(Line.all.size, 0s)
   app.screen = :desk
   app.toggle_double_speed()
-  while not app.night.is_over() {
+  while not app.now.night.is_over() {
     if rng.below(15) == 0 {
       order = some_order(edit rng)
-      orders.push((app.night.tick, order))
+      orders.push((app.now.night.tick, order))
       app.order(order)
     }
 
     if rng.below(if app.is_double_speed { 40 } else { 4 }) == 0 { app.toggle_double_speed() }
     for at, line in Line.all {
-      shown[at] = if app.night.warning(line) is none { 0s } else { shown[at] + tick_period }
+      shown[at] = if app.now.night.warning(line) is none { 0s } else { shown[at] + tick_period }
     }
 
-    known = app.night.journal.entries.size
+    known = app.now.night.journal.entries.size
     app.beat()
-    for entry in app.night.journal.entries[known..] {
+    for entry in app.now.night.journal.entries[known..] {
       if entry.event is :line_tripped(line, _, _) { expect shown[Int(line)] >= 12s }
     }
   }
 
   straight = straight_through(number, orders, dawn, _ => {})
-  expect_same_night(app.night, straight)
+  expect_same_night(app.now.night, straight)
   :debrief(page) = app.screen else panic("there's no report")
   expect page.value == debrief.rows(straight, none)
 }
@@ -123,9 +124,9 @@ test "a takeover brings back a refusal that was in the news then, and no later o
   for order in scenes.switching([:g, :m]) + [:switch_town(:hospital)] { app.order(order) }
   for _ in 0..minutes(2) { app.beat() }
   app.take_over(3)
-  expect app.refusal() == :no_supply(:hospital)
+  expect app.now.refusal() == :no_supply(:hospital)
   app.take_over(2)
-  expect app.refusal() is none
+  expect app.now.refusal() is none
 }
 
 fn answer_to(order: Order, take night: Night) -> Refusal? {
@@ -142,7 +143,7 @@ test "the news has what the last order would be told now, until three minutes or
   number = each(1..=12)
   var app = App(number), rng = random.new(number), last: (Order, Text, Int)? = none, early_ends = 0
   app.screen = :desk
-  while not app.night.is_over() {
+  while not app.now.night.is_over() {
     if rng.below(10) == 0 {
       order = if last is some((again, _, _)) and rng.below(4) > 0 {
         again
@@ -150,16 +151,17 @@ test "the news has what the last order would be told now, until three minutes or
         some_order(edit rng)
       }
 
-      last = answer_to(order, app.night).map(refusal => (order, reason_of(refusal), app.night.tick))
+      last = answer_to(order, app.now.night)
+        .map(refusal => (order, reason_of(refusal), app.now.night.tick))
       app.order(order)
     } else {
       app.beat()
     }
 
     var expected: Refusal? = none
-    if last is some((order, reason, tick)) and not app.night.is_over() {
-      answer = answer_to(order, app.night)
-      is_recent = app.night.tick < tick + minutes(3)
+    if last is some((order, reason, tick)) and not app.now.night.is_over() {
+      answer = answer_to(order, app.now.night)
+      is_recent = app.now.night.tick < tick + minutes(3)
       if answer.map(reason_of) != reason {
         last = none
         if is_recent { early_ends += 1 }
@@ -168,20 +170,20 @@ test "the news has what the last order would be told now, until three minutes or
       }
     }
 
-    expect app.night.is_over() or app.refusal() == expected
+    expect app.now.night.is_over() or app.now.refusal() == expected
   }
 
   expect early_ends > 0
 }
 
 test "a refusal goes when a tree falls on the hot line, though the order is still refused" {
-  midnight = scenes.night_with([scenes.tree(1, :e), scenes.tree(27, :h)])
-  var app = App { night: midnight, past: [Frozen.of(Snapshot { night: midnight })], screen: :desk }
-  while app.night.tick < minutes(26) { app.beat() }
+  midnight = Situation(scenes.night_with([scenes.tree(1, :e), scenes.tree(27, :h)]))
+  var app = App { now: midnight, past: [Frozen.of(midnight)], screen: :desk }
+  while app.now.night.tick < minutes(26) { app.beat() }
   app.order(:switch_line(:h))
-  expect app.refusal() is some(:still_hot(:h, _))
-  while app.night.tick < minutes(27) { app.beat() }
-  expect app.refusal() is none
+  expect app.now.refusal() is some(:still_hot(:h, _))
+  while app.now.night.tick < minutes(27) { app.beat() }
+  expect app.now.refusal() is none
 }
 
 // Going back adds steam, and a cut costs light, so that scores differ both ways.
@@ -192,16 +194,16 @@ test "the best is the best of the nights that reached dawn with no takeover" (mo
   app.screen = :desk
   for move in moves.first_items(12) {
     match move {
-      :cut_old_town => if not app.night.is_over() { app.order(:switch_town(:old_town)) }
+      :cut_old_town => if not app.now.night.is_over() { app.order(:switch_town(:old_town)) }
       :walk_away => {
         app.walk_away()
-        number = app.night.storm.number
-        score = Report(app.night.journal.entries).score()
+        number = app.now.night.storm.number
+        score = Report(app.now.night.journal.entries).score()
         is_beaten = best.get(number) is some(earlier) and earlier > score
         if takeovers == 0 and not is_beaten { best[number] = score }
       }
       :go_back => {
-        while app.night.tick < minutes(1) { app.advance() }
+        while app.now.night.tick < minutes(1) { app.advance() }
         app.take_over(1)
         app.order(:more_steam)
         takeovers += 1

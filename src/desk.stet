@@ -1,7 +1,7 @@
 // The dispatcher's desk: the clock and the weather, the gauges, the map, the news and the keys.
 import extra/tui { Color, Frame, Run }
 import unicode/wrapping
-import ./app { App, Pace, Snapshot }
+import ./app { App, Pace }
 import ./frequency
 import ./gauges
 import ./island { Line }
@@ -10,6 +10,7 @@ import ./map
 import ./night { Night, Refusal }
 import ./palette { amber, cyan, gray, on_black, plate, red, white }
 import ./report { Blackout }
+import ./situation { Situation }
 import ./terrain
 import ./units { clock_text, dawn, megawatts }
 import ./wording { countdown }
@@ -23,7 +24,7 @@ pub const min_rows = map_top + terrain.chart_rows + news_rows + 1
 pub fn draw(edit frame: Frame, app: App) {
   require frame.columns >= min_columns and frame.rows >= min_rows
 
-  draw_night(edit frame, app.night, app.refusal())
+  draw_situation(edit frame, app.now)
   pace = pace_text(app.pace, app.is_double_speed)
   frame.put(frame.columns - pace.char_count(), 0, pace, plate(cyan))
   frame.put_row(0, frame.rows - 1, palette.key_hints(keys))
@@ -41,10 +42,10 @@ table pace_text(pace: Pace, is_double_speed: Bool) -> Str {
 
 // The mark and the blackouts that are coming go on the map's first and last rows, which have only
 // scenery.
-pub fn draw_past(edit frame: Frame, then: Snapshot, coming: [Blackout]) {
+pub fn draw_past(edit frame: Frame, then: Situation, coming: [Blackout]) {
   require frame.columns >= min_columns and frame.rows >= min_rows
 
-  draw_night(edit frame, then.night, then.refusal())
+  draw_situation(edit frame, then)
   mark = "LOOKING BACK"
   banner = mark.pad_start((frame.columns + mark.size) / 2).pad_end(frame.columns)
   frame.put(0, map_top, banner, plate(cyan))
@@ -58,7 +59,8 @@ pub fn draw_past(edit frame: Frame, then: Snapshot, coming: [Blackout]) {
   }
 }
 
-fn draw_night(edit frame: Frame, night: Night, refusal: Refusal?) {
+fn draw_situation(edit frame: Frame, shown: Situation) {
+  night = shown.night
   palette.clear(edit frame)
   draw_header(edit frame, night)
 
@@ -71,7 +73,7 @@ fn draw_night(edit frame: Frame, night: Night, refusal: Refusal?) {
   map.draw(edit chart, night)
   frame.put_frame(0, map_top, chart)
 
-  for row, item in news(night, refusal) {
+  for row, item in news(night, shown.refusal()) {
     frame.put(0, news_top + row, " {item.text} ", item.style)
   }
 }

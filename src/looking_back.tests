@@ -42,7 +42,7 @@ test "a look back stops the clock, takes no orders, and returns to a paused desk
   game.press(" 4")
   game.wait(2250ms)
   game.press("\t")
-  night = copy game.app.night
+  night = copy game.app.now.night
   game.press("z" + left)
   screen = game.screen()
   game.press("ns1a+ p\t?rt" + up)
@@ -50,12 +50,12 @@ test "a look back stops the clock, takes no orders, and returns to a paused desk
   expect game.screen() == screen
   game.press(each(escape, "z", "q", "Q"))
   game.wait(5s)
-  expect_same_night(game.app.night, night)
+  expect_same_night(game.app.now.night, night)
   expect game.app.screen is :desk and not game.session.has_quit()
   expect game.shows(["PAUSED"]) and not game.shows(["LOOKING BACK"])
   game.press(" ")
   game.wait(1s)
-  expect game.app.night.tick == night.tick + minutes(1)
+  expect game.app.now.night.tick == night.tick + minutes(1)
 }
 
 test "a look back returns to the report, scrolled as it was" {

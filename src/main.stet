@@ -42,7 +42,7 @@ fn main() -> u8 {
     return io.report(1, "stormwatch: can't use the terminal: {e}")
   }
 
-  Console.print("To retry this storm, run again with its number: {app.night.storm.number}")
+  Console.print("To retry this storm, run again with its number: {app.now.night.storm.number}")
   match ending {
     :quit => 0
     :interrupted => 130  // as a shell reports Ctrl-C

@@ -9,17 +9,17 @@ test "the night starts after the briefing, at a minute a second" {
   expect game.shows(["only dispatcher"])
   game.press(" ")
   game.wait(3s)
-  expect game.shows(["00:03"]) and game.app.night.tick == minutes(3)
+  expect game.shows(["00:03"]) and game.app.now.night.tick == minutes(3)
 }
 
 test "a pause, the help and the question about leaving each stop the clock" {
   var game = Sitting()
   game.press(" " + each(" ", "?", "q"))
   game.wait(5s)
-  expect game.app.night.tick == 0
+  expect game.app.now.night.tick == 0
   game.press(" ")
   game.wait(1s)
-  expect game.app.night.tick == minutes(1)
+  expect game.app.now.night.tick == minutes(1)
 }
 
 test "the clock stops while the terminal is too small" {
@@ -28,14 +28,14 @@ test "the clock stops while the terminal is too small" {
   game.session.resize(each((79, 24), (80, 23)))
   expect game.shows(["at least 80 by 24"])
   game.wait(5s)
-  expect game.app.night.tick == 0
+  expect game.app.now.night.tick == 0
 }
 
 test "skipping stops at the first event" {
   var game = Sitting()
   game.press(" \t")
   while game.app.pace is :skipping { game.wait(tick_period) }
-  expect game.app.night.tick == game.app.night.storm.strikes[0].tick
+  expect game.app.now.night.tick == game.app.now.night.storm.strikes[0].tick
 }
 
 test "an idle piece that was left spinning fast doesn't prevent skipping" {
@@ -118,7 +118,7 @@ test "a skip is the same at either speed, and the clock then goes on at the chos
   game.wait(1750ms)
   expect game.top_row_has([" 00:22 ", "SKIP"])
   game.wait(tick_period)
-  expect game.app.night.tick == minutes(23) and not game.shows(["SKIP"])
+  expect game.app.now.night.tick == minutes(23) and not game.shows(["SKIP"])
   game.wait(5s)
   expect game.top_row_has([later])
 }
@@ -163,7 +163,7 @@ test "double speed stops at dawn, with just one tick to go" {
   game.wait(tick_period)
   game.press("x")
   game.wait(2 * tick_period)
-  expect game.shows(["Dawn report"]) and game.app.night.tick == minutes(360)
+  expect game.shows(["Dawn report"]) and game.app.now.night.tick == minutes(360)
 }
 
 test "skipping never shortens a warning" {
@@ -174,16 +174,16 @@ test "skipping never shortens a warning" {
     game.wait(tick_period)
   }
 
-  expect game.app.night.tick == 8
+  expect game.app.now.night.tick == 8
 }
 
 test "double speed gives way for just the first 12 seconds of a warning" {
   var game = paused_at_midnight()
   game.press("xe ")
   game.wait(12s)
-  expect game.app.night.tick == minutes(12) and game.shows(["×2", "trips in"])
+  expect game.app.now.night.tick == minutes(12) and game.shows(["×2", "trips in"])
   game.wait(2s)
-  expect game.app.night.tick == minutes(16) and game.shows(["trips in"])
+  expect game.app.now.night.tick == minutes(16) and game.shows(["trips in"])
 }
 
 test "double speed comes back once an overload is relieved, and a new one gets its own 12 seconds" {
@@ -192,10 +192,10 @@ test "double speed comes back once an overload is relieved, and a new one gets i
   game.wait(3s)
   game.press("e")
   game.wait(1s)
-  expect game.app.night.tick == minutes(5)
+  expect game.app.now.night.tick == minutes(5)
   game.press("e")
   game.wait(12s)
-  expect game.app.night.tick == minutes(17)
+  expect game.app.now.night.tick == minutes(17)
 }
 
 // Whether the map has a countdown below that line's label.
@@ -223,15 +223,15 @@ test "a line that trips has had its countdown on the screen for 12 seconds" {
     each((7, "e"), (7, "fd"), (1645, "5fn"), (3878, "3++"), (5103, "h3n"), (9110, "+s"))
   var game = Sitting(number), shown = List.filled(Line.all.size, 0s), trips = 0
   game.press(" " + speed + keys)
-  while game.app.screen is :desk and Town.all.any(town => game.app.night.is_lit(town)) {
+  while game.app.screen is :desk and Town.all.any(town => game.app.now.night.is_lit(town)) {
     if skips and game.app.pace is not :skipping { game.press("\t") }
-    (screen, known) = (game.screen(), game.app.night.journal.entries.size)
+    (screen, known) = (game.screen(), game.app.now.night.journal.entries.size)
     for at, line in Line.all {
       shown[at] = if shows_countdown(screen, line) { shown[at] + tick_period } else { 0s }
     }
 
     game.wait(tick_period)
-    for entry in game.app.night.journal.entries[known..] {
+    for entry in game.app.now.night.journal.entries[known..] {
       :line_tripped(line, _, _) = entry.event else continue
       expect shown[Int(line)] >= 12s
       trips += 1

@@ -45,7 +45,7 @@ pub fn Sitting.wait(edit self, time: Duration) {
 // Runs the clock until it turns to that minute.
 pub fn Sitting.play_to(edit self, minute: Int) {
   if @app.pace is :paused { @press(" ") }
-  while @app.night.tick < minutes(minute) { @wait(tick_period) }
+  while @app.now.night.tick < minutes(minute) { @wait(tick_period) }
 }
 
 // This is for comparing screens, and for reading their rows. To look for a text, use `shows`.

@@ -35,10 +35,10 @@ pub fn show(edit app: App) {
 }
 
 fn show_briefing(edit app: App) {
-  ui.canvas((edit frame) => briefing.draw(edit frame, app.night.storm.number))
+  ui.canvas((edit frame) => briefing.draw(edit frame, app.now.night.storm.number))
   on_key(key => match key {
     :char(' ' | '?') | :enter | :escape => app.screen = :desk
-    :char('q') if app.night.tick == 0 => ui.quit()
+    :char('q') if app.now.night.tick == 0 => ui.quit()
     :char('q') => app.screen = :leaving
     else => {}
   })

@@ -17,7 +17,7 @@ test "the briefing tells of X, and still fits" {
 test "leaving in the night asks first, and can retry the storm" {
   var game = Sitting(7)
   game.press(" 4qr")
-  expect game.app.night.is_lit(:harbor) and game.shows(["storm 7"])
+  expect game.app.now.night.is_lit(:harbor) and game.shows(["storm 7"])
   game.press("q")
   expect not game.session.has_quit()
   game.press("y")
