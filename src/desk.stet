@@ -155,7 +155,7 @@ fn news_color(event: Event) -> Color? {
 fn frequency_alarm(night: Night) -> Text? {
   grid = night.grid
   (worst, _) = try grid.runaways().max_by(((_, now)) => (now - frequency.nominal).abs())
-  (name, balance) = (wording.piece_name(worst), grid.balance(worst))
+  (name, balance) = (wording.piece_name(worst).full, grid.balance(worst))
   gap = megawatts((balance.supply - balance.demand).abs())
   if balance.trend() is :sinking {
     "{name} is {gap} MW short. Add power or cut off a town before 47 Hz."

@@ -77,13 +77,13 @@ fn heading(columns: Int, piece: Piece, balance: Balance) -> (Text, Text) {
     "{supply}/{demand}"
   }
 
-  (full, short) = (wording.piece_name(piece), wording.short_piece_name(piece))
-  usual: Text = if columns >= roomy { full } else { full.trim_suffix(" grid") }
-  for name in [usual, short] {
+  names = wording.piece_name(piece)
+  usual = if columns >= roomy { names.full } else { names.plain }
+  for name in [usual, names.on_map] {
     if name.size + amounts.size < columns { return (name, amounts) }
   }
 
-  (short, "{whole_megawatts(balance.supply)}/{whole_megawatts(balance.demand)}")
+  (names.on_map, "{whole_megawatts(balance.supply)}/{whole_megawatts(balance.demand)}")
 }
 
 fn draw_dial(edit frame: Frame, now: Millihertz) {

@@ -79,7 +79,7 @@ test "every gauge has a whole name, its supply and its demand, at any width" {
     for at, piece in live {
       width = columns / live.size
       heading = frame.text().lines()[0].pad_end(columns)[at * width..(at + 1) * width]
-      expect whole_headings(wording.piece_name(piece), grid.balance(piece))
+      expect whole_headings(wording.piece_name(piece).full, grid.balance(piece))
         .has(heading.words().list().join(" "))
     }
   }

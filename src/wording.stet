@@ -28,7 +28,7 @@ pub fn event_text(event: Event) -> Text {
       "{to.reason}, and demand rose {to.percent * 100 / from.percent - 100}%"
     :collapsed(piece, balance) => {
       gap = "{megawatts(balance.demand)} MW wanted, {megawatts(balance.supply)} made"
-      "{piece_name(piece)} collapsed with {gap}"
+      "{piece_name(piece).full} collapsed with {gap}"
     }
     :went_dark(town, reason, _) => darkening_text([town], reason)
     :reconnected(town) => "You reconnected {town.title}"
@@ -62,17 +62,22 @@ fn line_text(line: Line) -> Text {
   "line {line.letter()} ({line.from.title()} to {line.to.title()})"
 }
 
-// A piece is named for its largest town, or else for its first site.
-pub fn piece_name(piece: Piece) -> Text {
-  if piece.sites.size == site_count { return "Island grid" }
-  largest = towns_in(piece).max_by(town => town.people) else return piece.sites[0].title()
-  "{largest.title} grid"
+// `plain` is without the word "grid", and `on_map` is as short as the map has it.
+pub data PieceName { full: Text, plain: Text, on_map: Text }
+
+// A piece is named for its largest town, or else for its first generator.
+pub fn piece_name(piece: Piece) -> PieceName {
+  if piece.sites.size == site_count { return grid_name("Island") }
+  if towns_in(piece).max_by(town => town.people) is some(largest) {
+    return grid_name(largest.title)
+  }
+
+  plant = Plant.all.first_where(plant => piece.has(plant.site)) else panic("a piece is empty")
+  PieceName { full: plant.title, plain: plant.title, on_map: plant.short_title }
 }
 
-// The same name as the map has it.
-pub fn short_piece_name(piece: Piece) -> Text {
-  name = piece_name(piece)
-  Plant.all.first_where(plant => plant.title == name)?.short_title else name.trim_suffix(" grid")
+fn grid_name(place: Str) -> PieceName {
+  PieceName { full: "{place} grid", plain: place, on_map: place }
 }
 
 pub fn refusal_text(refusal: Refusal) -> Text {
@@ -147,8 +152,10 @@ expect event_text(:tree_fell(:e, true)) == "A tree fell across line E (Steam pla
 expect event_text(:line_tripped(:h, 20_000, 97))
   == "Line H tripped after 25 min overloaded, carrying 20.0 MW, rated 18.0"
 
-expect piece_name(Piece { sites: [:south_diesel, :sandend, :hospital] }) == "Sandend grid"
-expect piece_name(Piece { sites: [:wind] }) == "Wind farm"
+expect piece_name(Piece { sites: [:south_diesel, :sandend, :hospital] })
+  == PieceName { full: "Sandend grid", plain: "Sandend", on_map: "Sandend" }
+
+expect piece_name(Piece { sites: [:wind] }).full == "Wind farm"
 
 test "steam orders are joined only if they go the same way, at about the same time" {
   first = Entry { tick: 4, event: :steam_ordered(20_000, 18_000) }
