@@ -116,7 +116,7 @@ fn stories(history: Journal, facts: Report) -> List<Row> {
   if facts.blackouts.is_empty() { return [[], [heading("Nobody sat in the dark")]] }
 
   // Towns that went dark together, and for the same causes, share one story.
-  entries = with_whole_orders(history.entries)
+  entries = report.with_whole_orders(history.entries)
   incidents =
     facts.blackouts.group_by(dark => (dark.start, dark.reason, entries[dark.entry].causes))
 
@@ -145,23 +145,6 @@ fn stories(history: Journal, facts: Report) -> List<Row> {
   }
 
   page
-}
-
-// Each press of a steam key is replaced by the whole order that it was a part of. Any other event
-// ends an order, or presses that came after that event would be told before it.
-fn with_whole_orders(take entries: List<Entry>) -> List<Entry> {
-  var presses = List<EntryId>()
-  for id in 0..entries.size {
-    if presses.first() is some(first)
-        and wording.joined_order(entries[first], entries[id]) is some(joined) {
-      presses.push(id)
-      for press in presses { entries[press] = joined }
-    } else {
-      presses = [id]
-    }
-  }
-
-  entries
 }
 
 fn advice(entry: Entry) -> List<Row> {

@@ -1,7 +1,7 @@
 // The facts of the dawn report, which all come from the journal.
 import ./island { Town }
 import ./journal { DarkReason, Entry, EntryId, darkens }
-import ./units { dawn }
+import ./units { dawn, minutes }
 
 // `entry` is the one in which the town went dark. `end` is none if it was still dark at dawn.
 pub data Blackout { town: Town, reason: DarkReason, entry: EntryId, start: Int, end: Int? }
@@ -93,4 +93,31 @@ pub fn Report.score(self) -> Score {
   whole = Town.all.sum(town => town.people * dawn)
   dark = Town.all.sum(town => town.people * @dark_ticks(town))
   Score { kept_hospital: @stayed_lit(:hospital), lit_share: (whole - dark) * 1000 / whole }
+}
+
+// Several presses of a steam key read better as one order, so each is replaced by the whole order
+// that it was a part of. Any other event ends an order, or presses that came after that event would
+// be told before it.
+pub fn with_whole_orders(take entries: List<Entry>) -> List<Entry> {
+  var presses = List<EntryId>()
+  for id in 0..entries.size {
+    if presses.first() is some(first)
+        and joined_order(entries[first], entries[id]) is some(joined) {
+      presses.push(id)
+      for press in presses { entries[press] = joined }
+    } else {
+      presses = [id]
+    }
+  }
+
+  entries
+}
+
+// This is none unless `next` carries on where `first` left off, and soon after it.
+fn joined_order(first: Entry, next: Entry) -> Entry? {
+  (:steam_ordered(start, middle), :steam_ordered(from, end)) =
+    (first.event, next.event) else return none
+  if next.tick - first.tick > minutes(10) { return none }
+  if from != middle or (middle > start) != (end > from) { return none }
+  Entry { ..first, event: :steam_ordered(start, end) }
 }

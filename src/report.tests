@@ -39,3 +39,11 @@ test "only a night with no time in the dark scores in full" {
 test "a moment without the hospital is worse than hours without a town" {
   expect dark_for(:hospital, 0).score() < dark_for(:old_town, 1000).score()
 }
+
+test "steam orders are joined only if they go the same way, at about the same time" {
+  first = Entry { tick: 4, event: :steam_ordered(20_000, 18_000) }
+  expect joined_order(first, Entry { tick: 5, event: :steam_ordered(18_000, 16_000) })
+    == Entry { tick: 4, event: :steam_ordered(20_000, 16_000) }
+  expect joined_order(first, Entry { tick: 5, event: :steam_ordered(18_000, 20_000) }) is none
+  expect joined_order(first, Entry { tick: 99, event: :steam_ordered(18_000, 16_000) }) is none
+}

@@ -1,11 +1,11 @@
 // Events, refusals and remedies, in the player's words.
 import ./island { Line, Plant, Town, site_count }
 import ./grid { towns_in }
-import ./journal { DarkReason, Entry, Event, Remedy, StopReason }
+import ./journal { DarkReason, Event, Remedy, StopReason }
 import ./network { Piece }
 import ./night { Refusal }
 import ./report { Blackout }
-import ./units { clock_text, megawatts, minutes, span_text, whole_minutes }
+import ./units { clock_text, megawatts, span_text, whole_minutes }
 
 pub fn event_text(event: Event) -> Text {
   match event {
@@ -137,16 +137,6 @@ fn start_times(blackouts: [Blackout]) -> Text {
 // A wait, in seconds of play.
 pub fn countdown(ticks: Int) -> Text { "{whole_minutes(ticks)}s" }
 
-// Several presses of a steam key read better as one order. This is none unless `next` carries on
-// where `first` left off, and soon after it.
-pub fn joined_order(first: Entry, next: Entry) -> Entry? {
-  (:steam_ordered(start, middle), :steam_ordered(from, end)) =
-    (first.event, next.event) else return none
-  if next.tick - first.tick > minutes(10) { return none }
-  if from != middle or (middle > start) != (end > from) { return none }
-  Entry { ..first, event: :steam_ordered(start, end) }
-}
-
 expect event_text(:tree_fell(:e, true)) == "A tree fell across line E (Steam plant to Old Town)"
 
 expect event_text(:line_tripped(:h, 20_000, 97))
@@ -156,11 +146,3 @@ expect piece_name(Piece { sites: [:south_diesel, :sandend, :hospital] })
   == PieceName { full: "Sandend grid", plain: "Sandend", on_map: "Sandend" }
 
 expect piece_name(Piece { sites: [:wind] }).full == "Wind farm"
-
-test "steam orders are joined only if they go the same way, at about the same time" {
-  first = Entry { tick: 4, event: :steam_ordered(20_000, 18_000) }
-  expect joined_order(first, Entry { tick: 5, event: :steam_ordered(18_000, 16_000) })
-    == Entry { tick: 4, event: :steam_ordered(20_000, 16_000) }
-  expect joined_order(first, Entry { tick: 5, event: :steam_ordered(18_000, 20_000) }) is none
-  expect joined_order(first, Entry { tick: 99, event: :steam_ordered(18_000, 16_000) }) is none
-}
