@@ -46,9 +46,6 @@ pub fn Relay.observe(edit self, flow: SignedKilowatts) -> Bool {
 
   claim if result { @has_warned() }
 
-  // The warning is on exactly while the line is overloaded.
-  claim @is_warning() == (flow > @rating or flow < -@rating)
-
   @seen = proof_only(@seen + [flow])
   if flow.abs() <= @rating {
     @heat = max(@heat - cooling, 0)
@@ -60,8 +57,6 @@ pub fn Relay.observe(edit self, flow: SignedKilowatts) -> Bool {
   @overloaded_ticks += 1
   @overloaded_ticks > warning_ticks and @heat >= trip_heat
 }
-
-pub fn Relay.is_warning(self) -> Bool { @overloaded_ticks > 0 }
 
 // How many more ticks the line lasts at that flow, or none if it can carry it for good.
 pub fn Relay.ticks_left(self, flow: SignedKilowatts) -> Int? {

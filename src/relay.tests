@@ -20,7 +20,7 @@ test "a line that's still hot gets a whole new warning, but no more" {
   var relay = Relay(10_000)
   for _ in 0..149 { _ = relay.observe(10_001) }
   _ = relay.observe(0)
-  expect not relay.is_warning()
+  expect relay.overloaded_ticks == 0
   expect ticks_to_trip(relay, 10_001) == 49
 }
 
