@@ -32,7 +32,8 @@ pub type App {
   // Of the ordinary nights that have reached dawn.
   best_scores: Map<StormNumber, Score> = Map(),
 }
-  // The past has each minute so far, and nothing later.
+  // The past has each minute so far, and nothing later. The claims in this file spell out 4 ticks
+  // to a minute, and minute 359 for 05:59, so that they check the constants in units.stet too.
   claim @now.night.tick >= 0 and @past.size == min(@now.night.tick / 4, 359) + 1
   claim every minute, then in @past { then.night.tick == minute * 4 }
 
@@ -109,7 +110,7 @@ fn App.skip(edit self) {
 }
 
 // Whether each line's warning has grown by at most a tick since `before`, unless it had already
-// lasted 12 seconds.
+// lasted 12 seconds. That's spelled out, so as not to share a slip with `warning_ticks`.
 spec fn App.is_warning_unhurried(self, before: App) -> Bool {
   every line: Line {
     was = before.now.night.circuits[Int(line)].relay.overloaded_ticks

@@ -26,6 +26,7 @@ pub fn Refusal.has_reason_of(self, other: Refusal) -> Bool {
 }
 
 // Whether what that refusal tells the player is so. A wait is the one that the map counts down.
+// The steam plant's limits are spelled out, so as not to share a slip with the code's constants.
 pub spec fn Night.bears_out(self, refusal: Refusal) -> Bool {
   match refusal {
     :steam_at_limit =>

@@ -1,11 +1,11 @@
 // The relay that watches one line, warns of an overload, and trips the line if that goes on.
 import ./units { SignedKilowatts }
 
-// Twelve seconds of play. No overload, however bad, trips a line sooner.
+// Twelve seconds at normal speed. No overload, however bad, trips a line sooner.
 pub const warning_ticks = 48
 
 // In each tick an overload adds `base_heat`, and one more for each percent over the rating. So a
-// line lasts about 30 seconds at 105%, and only the shortest warning at 145%.
+// line lasts about 30 minutes at 105%, and only the shortest warning at 145%.
 const base_heat = 20
 const trip_heat = 3000
 const cooling = 25
@@ -35,7 +35,8 @@ pub spec fn Relay.was_shown(self, before: Relay, flow: Int) -> Bool {
     and @overloaded_ticks == if flow.abs() > @rating { before.overloaded_ticks + 1 } else { 0 }
 }
 
-// Whether it has been overloaded in this tick, and in each of the 12 seconds before it.
+// Whether it has been overloaded in this tick, and in each of the 12 seconds before it. The claims
+// spell out 12 seconds of 4 ticks, so that a shorter `warning_ticks` would fail to prove.
 pub spec fn Relay.has_warned(self) -> Bool { ends_overloaded(@seen, @rating, 12 * 4 + 1) }
 
 pub fn Relay.new(rating: Rating) -> Relay { Relay { rating } }

@@ -6,7 +6,9 @@ pub type Kilowatts = Int where 0 <= it <= 1_000_000
 // Power with a direction, such as the flow along a line.
 pub type SignedKilowatts = Int where -1_000_000 <= it <= 1_000_000
 
-// The night moves in ticks from midnight to dawn. A minute on the island is a second of play.
+// The night moves in ticks from midnight to dawn. The real clock beats once in each `tick_period`.
+// At normal speed a beat is a tick, so a minute on the island takes a second. At double speed or in
+// a skip it takes less.
 pub const ticks_per_minute = 4
 pub const tick_period = 250ms
 pub const dawn = minutes(6 * 60)

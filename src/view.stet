@@ -110,8 +110,8 @@ fn show_leaving(edit app: App) {
   })
 }
 
-// None of these keys gives an order in the night, so one that's pressed as dawn breaks does no
-// harm.
+// Of these keys, only ↑ and ↓ give orders in the night, and here they just scroll. So an order that
+// comes as dawn breaks can't close the report.
 const debrief_keys = [
   ("↑↓ PgUp PgDn", "scroll"),
   ("Z", "look back"),

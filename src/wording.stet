@@ -134,7 +134,8 @@ fn start_times(blackouts: [Blackout]) -> Text {
   "repeatedly from {times[0]} to {times[times.size - 1]}"
 }
 
-// A wait, in seconds of play.
+// A wait, in the island's minutes. They're written as seconds, which is what they take at normal
+// speed. At double speed the number is the same, and runs down sooner.
 pub fn countdown(ticks: Int) -> Text { "{whole_minutes(ticks)}s" }
 
 expect event_text(:tree_fell(:e, true)) == "A tree fell across line E (Steam plant to Old Town)"
