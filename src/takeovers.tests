@@ -27,6 +27,37 @@ test "a takeover undoes a collapse, and its practice night isn't the best" {
   expect not game.shows(["Practice"]) and not game.shows(["went back"])
 }
 
+test "the example in README.md runs as shown" {
+  var game = Sitting(7)
+  game.press(" qw")
+  expect game.shows(["power for 18.5%"])
+  expect game.whole_report().ends_with("""
+    Northwick, Old Town, Highfield, Harbor, Sandend, Hospital: dark from 01:06 to
+    dawn (4 h 54 min)
+      00:49  Gusts shut down the wind farm
+      01:06  Island grid collapsed with 32.0 MW wanted, 22.0 made
+             ↳ Would have helped: more steam sooner, or running the north diesel,
+               or running the south diesel
+      01:06  Northwick, Old Town, Highfield, Harbor, Sandend, Hospital went dark
+    """)
+
+  game.press("z")
+  expect game.looks_at("00:46")
+  game.press("\rnsqw")
+  expect game.shows(["power for 50.3%"])
+  expect game.whole_report().ends_with("""
+    Northwick, Old Town, Highfield, Harbor, Sandend, Hospital: dark from 03:01 to
+    dawn (2 h 59 min)
+      02:05  A flying branch knocked out line A (Wind farm to Northwick)
+      02:54  North diesel ran out of fuel
+      02:54  South diesel ran out of fuel
+      03:01  Old Town grid collapsed with 35.2 MW wanted, 22.0 made
+             ↳ Would have helped: more steam sooner, or cutting off Old Town, or
+               cutting off Highfield
+      03:01  Northwick, Old Town, Highfield, Harbor, Sandend, Hospital went dark
+    """)
+}
+
 test "a countdown carries on after a takeover, and the warning before it counts" {
   var game = Sitting(746)
   game.press(" 1" + up + up + "qwz" + page_down + right.repeat(3))
