@@ -21,52 +21,40 @@ None.
 15. A refusal in the news is true for as long as it's shown.
 
 ## Other rules that a player would notice
-- No town reconnects and no line recloses by itself. The wind farm does restart, after five minutes of wind at 80 km/h or less.
-- A town can't be reconnected while its piece has no generator running.
-- Only lost lines and lost generators are blamed for leaving a piece with no generator. A diesel there counts if it had run dry or tripped, or if I stopped it in the last 15 minutes.
-- If a split made the steam plant race, the generators that were lost on the far side aren't blamed for stranding its towns.
-- An event is blamed for a trip only if it added to the line's flow. A deeper shortage doesn't, if the line already carried all that was made.
-- An order that kept the towns supplied isn't blamed for a trip, even if it added to the flow. A cut doesn't count as one just because I eased off steam after it.
-- A steam order, a cut or a diesel that I started is blamed for an overload if it made most of it, once the other generators have answered. That's judged six minutes into the overload and at its end, and either is enough. So steam that the towns only came to need after those six minutes is still blamed.
-- Where a line would have been within its rating with just the steam that the towns needed, at either of those times, less steam is advised. It comes first, unless it was among the best three anyway.
-- A diesel that I stopped, a town that I reconnected or a line that I reclosed is blamed for 15 minutes, and after that only if nothing else explains the trouble.
-- A cut or a piece of advice is said to ease an overload only if it lowers the line's flow, once the generators have answered. Less steam may have done so only early in the overload.
-- A steam order is blamed only for what it has done to the boiler. A drop in steam, a steam trip or a stop of the wind farm counts until the plant has ramped back up.
-- A reclose that brought a town into a collapse is in that town's story, even if it helped the rest of the piece.
-- Presses of a steam key are told as one order if they go the same way within 10 minutes, with no other event between them.
-- If a line or a town was switched the same way several times, only the last time is blamed.
-- The advice for a piece with no generator is whatever would have left it a generator, even one too small for its towns, with the best first. Relighting the steam plant counts if it tripped more than 15 minutes before.
-- Reclosing a line may be advised even where that could only have ended the blackout.
-- Towns that go dark in different pieces, or lose their generators by different events, keep their own stories.
-- A tripped line cools for 8 minutes, and a tree takes 35 to 50 to clear. A line that a branch hit can be reclosed at once.
-- A line's countdown assumes that its flow stays the same. It shortens if the overload gets worse, but never to less than 12 seconds from its start.
-- Only the worst line trips in a tick. The others are judged again on their new flows.
-- Squalls are forecast 20 minutes ahead. Trees aren't, and a town that loses its last path to a generator goes dark at once.
-- Every storm splits the island at least once. None strikes the hospital's cable, K, or has both of the steam plant's lines down together.
+
+### The island
+- Every storm splits the island at least once. None strikes the hospital's cable, K, or has both of the steam plant's lines down together. Trees aren't forecast.
 - Demand rises at 01:45, 04:10 and 05:20, to 130% of midnight's.
+- A town that loses its last path to a generator goes dark at once, and can't be reconnected until its piece has one running. The hospital has no backup of its own.
+- A tripped line cools for 8 minutes, and a tree takes 35 to 50 to clear. A line that a branch hit can be reclosed at once.
+- A line's countdown assumes that its flow stays the same, so it shortens if the overload gets worse. Only the worst line trips in a tick, and the others are judged again on their new flows.
 - Steam gives up to 2 MW more or 4 MW less than its setting, to hold the frequency. Wind and diesels give all they have, and back off above 50.2 Hz.
-- The steam plant trips at 53 Hz only while its piece is still speeding up.
-- A collapse stops every generator in its piece. Steam takes 15 minutes to relight, and comes back at 4 MW.
-- Pieces that are joined take the average of their sites' frequencies. That's the one exception to rule 3.
+- The steam plant trips at 53 Hz only while its piece is still speeding up. A collapse stops every generator in its piece. Steam takes 15 minutes to relight, and comes back at 4 MW.
+- The wind farm restarts by itself, after five minutes of wind at 80 km/h or less.
 - An idling diesel burns a third as much fuel as one at full output. There's no refueling.
-- I may cut off the hospital, like any neighborhood.
-- The hospital has no backup of its own, and a blackout counts even if it began and ended within one pause.
-- Times in the dark are rounded up to the minute. The score weighs towns by their people, and any night that kept the hospital beats any that didn't.
-- Nothing is saved. The best score for each storm lasts until the program ends.
-- Q at the report quits at once. Alt with a letter may count as Esc and then that letter.
-- The clock stops during the briefing, the question about leaving and a look back, and while the terminal is too small.
-- X at the desk turns double speed on or off, and nothing else does. It starts off, and X ends neither a pause nor a skip. Two of the island's minutes then pass in a second, and a skip is as fast as ever.
-- At double speed, the clock runs at normal speed while any line is in the first 12 seconds of its warning, however mild the overload. The rest of a longer countdown runs at double speed, and so does a sinking or racing frequency.
-- The desk's top row shows "×2" while double speed is on, even in a pause, a skip or those 12 seconds. A look back doesn't show it.
-- A wait that's shown in seconds counts the island's minutes, so it runs down sooner at double speed.
+- Pieces that are joined take the average of their sites' frequencies. That's the one exception to rule 3.
+
+### The desk
+- The clock stops during the briefing and the question about leaving, and while the terminal is too small.
+- Double speed starts off, and X changes it only at the desk, where it ends neither a pause nor a skip. The top row shows "×2" whenever it's on, except in a look back. Only the first 12 seconds of a warning slow it, however mild the overload, so a runaway frequency doesn't.
 - A gauge always has a whole name, its supply and its demand. Where they don't fit, it uses the map's name, and then the nearest whole megawatts.
 - A refusal stays in the news for three of the island's minutes, or until my next order, or until its reason goes. It doesn't come back, or change to another reason. A wait in it runs down with the map's.
-- A night at double speed is an ordinary night, and can be my best.
-- A look back shows a minute as the clock first turned to it, before any order given in it. A refusal that was still in the news then is shown too, as it read then. The minutes run from 00:00 to the current one, or to 05:59 after dawn.
-- A blackout's lead-up is 20 minutes before its printed start, or 00:00 if that's later. There the screen says who goes dark, and when. If a town goes dark in more than three of the minutes that share 00:00, it gives just the first and the last.
-- From the desk, a look back opens at the current minute. From the report, it opens at the lead-up to the hospital's first blackout, or else to the one blackout with the most people times time in the dark, or else at 05:59. That time isn't rounded, and the earliest wins a tie.
-- Leaving a look back returns to the desk, paused, or to the report, scrolled as it was.
-- A takeover starts paused, and drops all that came later, with the orders given in that minute. One at 00:00 is a plain retry, though paused.
-- Any other takeover makes the night practice, even one at the current minute. Its report counts the takeovers since the last retry or new storm, in place of the line on my best.
-- An ordinary night that reached dawn keeps its score, even if I then go back into it.
-- After a takeover from a dawn report, the next report gives that one's score, and each town whose printed time in the dark differs. Takeovers from the desk keep that comparison, and a retry or a new storm drops it.
+- Alt with a letter may count as Esc and then that letter.
+
+### The report
+- Times in the dark are rounded up to the minute, and a blackout counts even if it began and ended within one pause.
+- An event is blamed for a trip only if it added to the line's flow. A deeper shortage doesn't, if the line already carried all that was made.
+- A steam order, a cut or a diesel that I started is blamed for an overload if it made most of it, once the other generators have answered, at either of the two moments in README.md. Otherwise it isn't blamed if it kept the towns supplied, even if it added to the flow. A cut doesn't count as doing so just because I eased off steam after it.
+- A steam order is blamed only for what it has done to the boiler. A drop in steam, a steam trip or a stop of the wind farm counts until the plant has ramped back up.
+- Only lost lines and lost generators are blamed for leaving a piece with no generator. A diesel there counts if it had run dry or tripped, or if I stopped it in the last 15 minutes. If a split made the steam plant race, the generators that were lost on the far side don't count for its towns.
+- A reclose that brought a town into a collapse is in that town's story, even if it helped the rest of the piece.
+- If a line or a town was switched the same way several times, only the last time is blamed. Presses of a steam key are told as one order if they go the same way within 10 minutes, with no other event between them.
+- A cut or a piece of advice is said to ease an overload only if it lowers the line's flow, once the generators have answered. Less steam is advised if the line would have been within its rating with just the steam that the towns needed, at either of the two moments. It comes first, unless it was among the best three anyway.
+- The advice for a piece with no generator is whatever would have left it a generator, even one too small for its towns, with the best first. Relighting the steam plant counts if it tripped more than 15 minutes before.
+
+### Looking back
+- A look back shows a minute as the clock first turned to it, before any order given in it, with any refusal as it read then. The minutes run from 00:00 to the current one, or to 05:59 after dawn.
+- A lead-up is counted from its blackout's printed start, and is never before 00:00. There the screen says who goes dark, and when. If a town goes dark in more than three of the minutes that share 00:00, it gives just the first and the last.
+- From the desk, a look back opens at the current minute, and returns to a paused desk. From the report, it opens at the lead-up to the hospital's first blackout, or else to the one blackout with the most people times time in the dark, or else at 05:59. That time isn't rounded, and the earliest wins a tie. It returns to the report, scrolled as it was.
+- A takeover drops all that came later, with the orders given in that minute. Even one at the current minute makes the night practice. An ordinary night that had reached dawn keeps its score.
+- A practice night's report counts the takeovers since the last retry or new storm, in place of the line on my best. After a takeover from a dawn report, it also gives that one's score, and each town whose printed time in the dark differs. Takeovers from the desk keep that comparison, and a retry or a new storm drops it.
