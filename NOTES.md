@@ -49,7 +49,7 @@ None.
 - Only lost lines and lost generators are blamed for leaving a piece with no generator. A diesel there counts if it had run dry or tripped, or if I stopped it in the last 15 minutes. If a split made the steam plant race, the generators that were lost on the far side don't count for its towns.
 - A reclose that brought a town into a collapse is in that town's story, even if it helped the rest of the piece.
 - If a line or a town was switched the same way several times, only the last time is blamed. Presses of a steam key are told as one order if they go the same way within 10 minutes, with no other event between them.
-- A cut or a piece of advice is said to ease an overload only if it lowers the line's flow, once the generators have answered. Less steam is advised if the line would have been within its rating with just the steam that the towns needed, at either of the two moments. It comes first, unless it was among the best three anyway.
+- A cut or a piece of advice is said to ease an overload only if it lowers the line's flow, once the generators have answered, though less steam may have done so only early on. Less steam is advised if the line would have been within its rating with just the steam that the towns needed, at either of the two moments. It comes first, unless it was among the best three anyway.
 - The advice for a piece with no generator is whatever would have left it a generator, even one too small for its towns, with the best first. Relighting the steam plant counts if it tripped more than 15 minutes before.
 
 ### Looking back
